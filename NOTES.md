@@ -1,0 +1,22 @@
+# Notes
+
+## Open questions about the spec
+- **What form does the model come in?** The spec gives none. The scout reads a small language of its
+  own and compiles it for the invented machine, so a model in Fortran or C has to be ported first.
+- **Is a running minimum, maximum or product a "sum"?** Taken as no. The spec excuses only sums and
+  counters, so these are obstacles, though they could be spread in the same way.
+- **Is a `break` an obstacle?** Taken as no, since an obstacle has to cite two accesses. A loop whose
+  end isn't known when it starts is at best "safe with changes", and the report says why.
+
+## Rules that must always hold
+1. A loop is never called safe if one pass reads another's result, apart from the sums and counters
+   that the report lists for it.
+2. Every obstacle cites two accesses that really happened, to one cell, and their true distance in
+   passes.
+3. A dependency is charged to the one loop in which its accesses fall in different passes of the
+   same run, and never to a loop inside or around that one.
+4. What's listed as a sum, a counter or scratch really is one: no pass looks at a sum, a counter's
+   value follows from the pass's number, and a pass writes scratch before it reads it.
+5. Loops are ranked by possible gain, and no gain is more than the cores could give.
+6. Every report says that its evidence covers only this run, and a loop that never made two passes
+   is never called safe.
