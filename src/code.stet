@@ -1,0 +1,66 @@
+// A program for the invented machine.
+//
+// The machine has registers and memory. Whatever a model can assign to is in memory, where it's
+// watched. Registers hold the rest, so no pass can use one to hand a result to another.
+import ./arithmetic { Binary, Unary }
+
+// The first two limits let a stamp and a set of nesting levels each fit in a word.
+pub const site_bits = 20
+pub const max_sites = 1 << site_bits
+pub const max_loop_depth = 32
+
+pub type Register = u32
+pub type Address = u32
+pub type Label = u32  // The position of an instruction.
+pub type SiteId = u32 where it < max_sites
+pub type VariableId = u32
+pub type LoopId = u32
+
+// The cell that's `offset` cells into a variable.
+pub data Place { base: Address, size: u32, offset: Register, site: SiteId }
+
+// Two indexes, which combine into one offset as in a table that's stored row by row.
+pub data IndexPair { row: Register, rows: u32, column: Register, columns: u32, site: SiteId }
+
+pub type Instruction =
+  | move(to: Register, from: Register)
+  | add(to: Register, x: Register, y: Register)  // The commonest operators skip a second dispatch.
+  | subtract(to: Register, x: Register, y: Register)
+  | multiply(to: Register, x: Register, y: Register)
+  | binary(operator: Binary, to: Register, x: Register, y: Register)
+  | unary(operator: Unary, to: Register, x: Register)
+  | combine(to: Register, indexes: IndexPair)
+  | declare(variable: VariableId, initial: Register)
+  | load(to: Register, place: Place)
+  | store(from: Register, place: Place)
+  | accumulate(amount: Register, place: Place)
+  | jump(Label)
+  | jump_unless(condition: Register, target: Label)
+  | start_for(id: LoopId, index: Register, end: Register, exit: Label)
+  | repeat_for(index: Register, end: Register, body: Label)
+  | start_while(LoopId)
+  | repeat_while(condition: Label)
+  | leave_loop(is_early: Bool)
+  | call(Label)
+  | leave_function
+  | print(line: u32)
+  | halt
+
+// A place in the source that reads or changes a variable.
+pub data Site { variable: VariableId, at: Size }
+
+pub data Variable { name: Text, base: Address, size: u32, extents: List<u32> = [] }
+
+pub data Loop { at: Size }
+
+pub type Printed = label(Text) | value(Register)
+
+pub data Program {
+  instructions: List<Instruction> = [],
+  registers: List<F64> = [],  // What each holds at the start.
+  variables: List<Variable> = [],
+  sites: List<Site> = [],
+  loops: List<Loop> = [],
+  printed_lines: List<List<Printed>> = [],
+  memory_size: u32 = 0,
+}
