@@ -1,0 +1,157 @@
+// Turns a model's source into a program for the machine. It never removes or merges accesses, so
+// the ones that the machine makes are the ones that the source asks for.
+part expressions
+
+import ./arithmetic { Binary, Unary, whole }
+import ./code {
+  IndexPair, Instruction, Label, Place, Printed, Program, Register, Site, SiteId, Variable,
+  VariableId, max_sites,
+}
+import ./parser
+import ./syntax { Branch, Call, Expression, Link, Mistake, Name, PrintItem, Reference, Statement }
+
+type Meaning = value(Register) | variable(VariableId)
+
+type Compiler {
+  program: Program = Program {},
+  constants: Set<Register> = Set(),  // The registers that no instruction writes.
+  meanings: Map<Text, Meaning> = Map(),
+  names_in_scope: List<Text> = [],  // In the order that they were declared.
+}
+
+pub fn compile(source: Str) -> Program {
+  var compiler = Compiler {}
+  for statement in parser.parse(source) { compiler.statement(statement) }
+  compiler.emit(:halt)
+  take compiler.program
+}
+
+fn Compiler.block(edit self, statements: [Statement]) {
+  outer_names = @names_in_scope.size
+  for statement in statements { @statement(statement) }
+  @close_scope(outer_names)
+}
+
+fn Compiler.statement(edit self, statement: Statement) {
+  at = statement.at
+  match statement.action {
+    :constant(name, value) => @define_constant(name, value)
+    :value(name, value) => {
+      register = @expression(value)
+      @define(name, :value(register))
+    }
+    :variable(name, extents, initial) => @declare(name, extents, initial)
+    :assign(target, value) => @assign(target, value)
+    :update(target, change) => @update(target, change)
+    :choose(branches, otherwise) => @choose(branches, otherwise)
+    :print(items) => @print(items)
+    else => fail Mistake { at, message: "this isn't supported yet" }
+  }
+}
+
+fn Compiler.define_constant(edit self, name: Name, value: Expression) {
+  register = @expression(value)
+  if not @constants.has(register) {
+    fail about(name, "isn't known until the model runs, so use `let`")
+  }
+
+  @define(name, :value(register))
+}
+
+fn Compiler.declare(edit self, name: Name, sizes: [Expression], initial: Expression) {
+  too_large = about(name, "doesn't fit in the machine's 32-bit addresses")
+  var extents = List<u32>(), size: u32 = 1
+  for written in sizes {
+    extent = u32.of(@extent(name, written)) else fail too_large
+    size = size.checked_mul(extent) else fail too_large
+    extents.push(extent)
+  }
+
+  value = @expression(initial)
+  id = VariableId(@program.variables.size)
+  @program.variables.push(Variable { name: name.text, base: @program.memory_size, size, extents })
+  @program.memory_size = @program.memory_size.checked_add(size) else fail too_large
+  @emit(:declare(id, value))
+  @define(name, :variable(id))
+}
+
+fn Compiler.extent(edit self, array: Name, size: Expression) -> Int {
+  register = @expression(size)
+  if @known(register) is some(number) and whole(number) is some(extent) and extent > 0 {
+    return extent
+  }
+
+  fail about(array, "needs sizes that are constant whole numbers above 0")
+}
+
+fn Compiler.assign(edit self, target: Reference, value: Expression) {
+  place = @place(target)
+  from = @expression(value)
+  @emit(:store(from, place))
+}
+
+fn Compiler.update(edit self, target: Reference, change: Link) {
+  place = @place(target)
+  operand = @expression(change.operand)
+  before = @load(place)
+  after = @binary(change.operator, before, operand)
+  @emit(:store(after, place))
+}
+
+fn Compiler.choose(edit self, branches: [Branch], otherwise: [Statement]) {
+  var exits = List<Label>()
+  for branch in branches {
+    condition = @expression(branch.condition)
+    skip = @reserve()
+    @block(branch.body)
+    exits.push(@reserve())
+    @fill(skip, :jump_unless(condition, @here()))
+  }
+
+  @block(otherwise)
+  for exit in exits { @fill(exit, :jump(@here())) }
+}
+
+fn Compiler.print(edit self, items: [PrintItem]) {
+  var line = List<Printed>()
+  for item in items {
+    line.push(match item {
+      :label(label) => :label(label)
+      :value(value) => :value(@expression(value))
+    })
+  }
+
+  @emit(:print(u32(@program.printed_lines.size)))
+  @program.printed_lines.push(line)
+}
+
+fn Compiler.define(edit self, name: Name, take meaning: Meaning) {
+  if @meanings.has(name.text) { fail about(name, "is already declared") }
+  @meanings[name.text] = meaning
+  @names_in_scope.push(name.text)
+}
+
+fn Compiler.meaning(self, name: Name) -> Meaning {
+  @meanings.get(name.text) else fail about(name, "isn't declared above this point")
+}
+
+fn Compiler.close_scope(edit self, outer_names: Size) {
+  for name in @names_in_scope.split_off(outer_names) { _ = @meanings.swap_remove(name) }
+}
+
+fn Compiler.emit(edit self, instruction: Instruction) { @program.instructions.push(instruction) }
+fn Compiler.here(self) -> Label { Label(@program.instructions.size) }
+
+// Leaves room for a jump whose target isn't known yet.
+fn Compiler.reserve(edit self) -> Label {
+  @emit(:halt)
+  @here() - 1
+}
+
+fn Compiler.fill(edit self, reserved: Label, instruction: Instruction) {
+  @program.instructions[reserved] = instruction
+}
+
+fn about(name: Name, problem: Str) -> Mistake {
+  Mistake { at: name.at, message: "`{name.text}` {problem}" }
+}

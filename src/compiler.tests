@@ -1,0 +1,61 @@
+import ./machine
+import ./tracing { Trace }
+
+// Returns what a model prints, with `;` between the lines, or else what's wrong with it.
+fn output(source: Str) -> Text {
+  var observer = Trace {}, lines = List<Text>()
+  _ = machine.run(compile(source), edit observer, 100_000, line => lines.push(line)) catch mistake {
+    return mistake.message
+  }
+
+  lines.join(";")
+}
+
+test "a formula gives the same answer from constants as from variables" {
+  keyword = each("const", "let", "var")
+  given = "{keyword} x = 9 {keyword} y = -2 print"
+  expect output("{given} x + y * 2 - 1, x / y, y % x, -y") == "4 -4.5 7 2"
+  expect output("{given} x < y, x <= 9, x > y, y >= 0, x == 9, x != 9") == "0 1 1 0 1 0"
+  expect output("{given} x and y, x and 0, 0 or y, 0 or 0, not x") == "1 0 1 0 0"
+  expect output("{given} sqrt(x), abs(y), floor(x / y), ceil(x / y)") == "3 2 -5 -4"
+  expect output("{given} min(x, y), max(x, y), pow(y, 3)") == "-2 9 -8"
+  expect output("{given} exp(y + 2), ln(x - 8), sin(y + 2), cos(y + 2)") == "1 0 0 1"
+}
+
+test "each cell of an array is separate" {
+  expect output(
+    "var a[2, 3, 4] = 1 a[1, 0, 3] = 5 a[0, 2, 3] *= 7 a[1, 2, 3] -= 3 print a[1, 0, 3], a[0, 2, 3], a[1, 2, 3], a[0, 0, 0]"
+  ) == "5 7 -2 1"
+}
+
+test "each index is checked against its own size" {
+  expect output("var a[2, 3] a[0, 3] = 1")
+    == "an index of `a` is 3, and not a whole number from 0 to 2"
+  expect output("var a[2] print a[0.5]")
+    == "an index of `a` is 0.5, and not a whole number from 0 to 1"
+  expect output("var a[2] print a[-1]")
+    == "an index of `a` is -1, and not a whole number from 0 to 1"
+}
+
+test "only what's chosen is evaluated" {
+  expect output("var a[1] print 0 and a[9], 1 or a[9]") == "0 1"
+  expect output(`if 0 { print 1 } else if 2 { print "b", 2 } else { print 3 } print 4`) == "b 2;4"
+  expect output(`if 0 { print 1 } else { print 3 }`) == "3"
+}
+
+test "a `let` keeps the value that it was given" {
+  expect output("var x = 1 let y = x x = 2 print x, y") == "2 1"
+}
+
+test "names and sizes are checked" {
+  expect output(`if 1 { var x } print x`) == "`x` isn't declared above this point"
+  expect output("var x let x = 1") == "`x` is already declared"
+  expect output("let x = 1 x = 2") == "`x` isn't a `var`"
+  expect output("var a[2] print a") == "`a` takes 1 index"
+  expect output("print min(1)") == "`min` takes 2 arguments"
+  expect output("var x const y = x") == "`y` isn't known until the model runs, so use `let`"
+  expect output("var n = 2 var a[{each("n", "0", "1.5")}]")
+    == "`a` needs sizes that are constant whole numbers above 0"
+  expect output(each("var a[1e10]", "var a[1e5, 1e5]", "var b[3e9] var a[3e9]"))
+    == "`a` doesn't fit in the machine's 32-bit addresses"
+}
