@@ -51,7 +51,11 @@ pub data Site { variable: VariableId, at: Size }
 
 pub data Variable { name: Text, base: Address, size: u32, extents: List<u32> = [] }
 
-pub data Loop { at: Size }
+pub data Loop {
+  at: Size,
+  index: Text? = none,    // A `while` loop has none.
+  exit_at: Size? = none,  // The first `while`, `break` or `return` that lets a pass end the loop.
+}
 
 pub type Printed = label(Text) | value(Register)
 

@@ -1,22 +1,26 @@
 // Turns a model's source into a program for the machine. It never removes or merges accesses, so
 // the ones that the machine makes are the ones that the source asks for.
-part expressions
+part control, expressions
 
 import ./arithmetic { Binary, Unary, whole }
 import ./code {
-  IndexPair, Instruction, Label, Place, Printed, Program, Register, Site, SiteId, Variable,
-  VariableId, max_sites,
+  IndexPair, Instruction, Label, Loop, LoopId, Place, Printed, Program, Register, Site, SiteId,
+  Variable, VariableId, max_loop_depth, max_sites,
 }
 import ./parser
 import ./syntax { Branch, Call, Expression, Link, Mistake, Name, PrintItem, Reference, Statement }
 
-type Meaning = value(Register) | variable(VariableId)
+type Meaning = value(Register) | variable(VariableId) | function(Function)
 
 type Compiler {
   program: Program = Program {},
   constants: Set<Register> = Set(),  // The registers that no instruction writes.
   meanings: Map<Text, Meaning> = Map(),
   names_in_scope: List<Text> = [],  // In the order that they were declared.
+  block_depth: Int = 0,
+  open_loops: List<OpenLoop> = [],
+  loop_depth: Int = 0,       // The deepest nesting so far in the function that's being compiled.
+  answer: Register? = none,  // Where that function's result goes. It's none outside a function.
 }
 
 pub fn compile(source: Str) -> Program {
@@ -28,7 +32,9 @@ pub fn compile(source: Str) -> Program {
 
 fn Compiler.block(edit self, statements: [Statement]) {
   outer_names = @names_in_scope.size
+  @block_depth += 1
   for statement in statements { @statement(statement) }
+  @block_depth -= 1
   @close_scope(outer_names)
 }
 
@@ -45,7 +51,12 @@ fn Compiler.statement(edit self, statement: Statement) {
     :update(target, change) => @update(target, change)
     :choose(branches, otherwise) => @choose(branches, otherwise)
     :print(items) => @print(items)
-    else => fail Mistake { at, message: "this isn't supported yet" }
+    :for_loop(index, from, to, body) => @for_loop(at, index, from, to, body)
+    :while_loop(branch) => @while_loop(at, branch)
+    :leave_loop => @leave_loop(at)
+    :function(name, parameters, body) => @define_function(name, parameters, body)
+    :leave_function(value) => @leave_function(at, value)
+    :call(call) => _ = @call(call)
   }
 }
 

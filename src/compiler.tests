@@ -59,3 +59,49 @@ test "names and sizes are checked" {
   expect output(each("var a[1e10]", "var a[1e5, 1e5]", "var b[3e9] var a[3e9]"))
     == "`a` doesn't fit in the machine's 32-bit addresses"
 }
+
+test "loops run, and `break` leaves the innermost" {
+  expect output(`for i in -1..2 { print i } for i in 3..3 { print i }`) == "-1;0;1"
+  expect output(`var n = 2 for i in 0..n { n = 9 print i }`) == "0;1"
+  expect output(`var x = 1 while x < 9 { x *= 2 } print x`) == "16"
+  expect output(`for i in 0..2 { for j in 0..9 { if j > i { break } print i, j } }`)
+    == "0 0;1 0;1 1"
+}
+
+test "calls don't disturb each other" {
+  expect output(`fn less(a, b) { return a - b } print less(9, less(5, 2)) + less(1, 0)`) == "7"
+  expect output(`fn show(n) { var a[2] a[1] += n print a[1] } show(3) show(4)`) == "3;4"
+  expect output(`fn sign(x) { if x < 0 { return -1 } else { return 1 } } print sign(-4)`) == "-1"
+}
+
+test "`return` leaves the function's loops, and no others" {
+  var observer = Trace {}
+  program = compile(`fn f() { for j in 5..9 { while 1 { return } } } for i in 0..1 { f() }`)
+  _ = machine.run(program, edit observer, 100, _ => {})
+  expect observer.events == [
+    :enter_loop(2, 0),
+    :enter_loop(0, 5),
+    :enter_loop(1, none),
+    :leave_loop(true),
+    :leave_loop(true),
+    :next_pass,
+    :leave_loop(false),
+  ]
+  expect program.loops.map(each_loop => each_loop.exit_at) == [35, 25, none]
+}
+
+test "misplaced control is refused" {
+  expect output(`fn f() { break } for i in 0..2 { f() }`) == "`break` isn't in a loop"
+  expect output("return 1") == "`return` isn't in a function"
+  expect output(`fn f() { f() }`) == "`f` isn't declared above this point"
+  expect output(`if 1 { fn f() {} }`) == "`f` has to be declared at the top level"
+  expect output(`fn sqrt(x) { return x }`) == "`sqrt` is built in"
+  body = each(`if 1 { return 1 }`, `while 1 { if 1 { return } } return 1`)
+  expect output("fn f() \{ {body} } print f()") == "`f` doesn't always return a value"
+}
+
+test "the limit on nesting counts the loops in calls" {
+  deep = `fn f() { ` + `while 0 { `.repeat(31) + "}".repeat(32)
+  expect output(deep + `while 0 { f() } print 1`) == "1"
+  expect output(deep + `while 0 { while 0 { f() } }`).starts_with("loops can only nest 32 deep")
+}

@@ -1,8 +1,16 @@
 // Each result gets a register of its own, so nothing has to be saved or spilled.
 part of compiler
 
-const unary_functions: List<Unary> = [:abs, :floor, :ceil, :sqrt, :exp, :ln, :sin, :cos]
-const binary_functions: List<Binary> = [:min, :max, :pow]
+type BuiltIn = unary(Unary) | binary(Binary)
+
+fn built_in(name: Str) -> BuiltIn? {
+  match name {
+    "abs" | "floor" | "ceil" | "sqrt" | "exp" | "ln" | "sin" | "cos" =>
+      :unary(try Unary.from_name(name))
+    "min" | "max" | "pow" => :binary(try Binary.from_name(name))
+    else => none
+  }
+}
 
 fn Compiler.expression(edit self, expression: Expression) -> Register {
   match expression {
@@ -47,17 +55,22 @@ fn Compiler.short_circuit(edit self, conditions: [Expression], check: Unary) -> 
 }
 
 fn Compiler.call_for_value(edit self, call: Call) -> Register {
-  if unary_functions.first_where(function => function.name == call.name.text) is some(operator) {
-    arguments = @arguments(call, 1)
-    return @unary(operator, arguments[0])
+  match built_in(call.name.text) {
+    some(:unary(operator)) => {
+      arguments = @arguments(call, 1)
+      @unary(operator, arguments[0])
+    }
+    some(:binary(operator)) => {
+      arguments = @arguments(call, 2)
+      @binary(operator, arguments[0], arguments[1])
+    }
+    none => {
+      answer = @call(call) else fail about(call.name, "doesn't always return a value")
+      to = @new_register()
+      @emit(:move(to, answer))
+      to
+    }
   }
-
-  if binary_functions.first_where(function => function.name == call.name.text) is some(operator) {
-    arguments = @arguments(call, 2)
-    return @binary(operator, arguments[0], arguments[1])
-  }
-
-  fail about(call.name, "isn't a function")
 }
 
 fn Compiler.arguments(edit self, call: Call, count: Int) -> List<Register> {
