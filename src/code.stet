@@ -53,8 +53,9 @@ pub data Variable { name: Text, base: Address, size: u32, extents: List<u32> = [
 
 pub data Loop {
   at: Size,
-  index: Text? = none,    // A `while` loop has none.
+  index: Text? = none,  // A `while` loop has none.
   exit_at: Size? = none,  // The first `while`, `break` or `return` that lets a pass end the loop.
+  counters: List<VariableId> = [],  // The scalars that it only changes by adding one constant.
 }
 
 pub type Printed = label(Text) | value(Register)

@@ -1,6 +1,6 @@
-// Turns a model's source into a program for the machine. It never removes or merges accesses, so
-// the ones that the machine makes are the ones that the source asks for.
-part control, expressions
+// Turns a model's source into a program for the machine. It doesn't optimize accesses away, since
+// that could hide a dependency.
+part assignments, control, expressions
 
 import ./arithmetic { Binary, Unary, whole }
 import ./code {
@@ -18,6 +18,7 @@ type Compiler {
   meanings: Map<Text, Meaning> = Map(),
   names_in_scope: List<Text> = [],  // In the order that they were declared.
   block_depth: Int = 0,
+  writes: List<Write> = [],  // All that the code so far can write, by itself or in its calls.
   open_loops: List<OpenLoop> = [],
   loop_depth: Int = 0,       // The deepest nesting so far in the function that's being compiled.
   answer: Register? = none,  // Where that function's result goes. It's none outside a function.
@@ -83,6 +84,7 @@ fn Compiler.declare(edit self, name: Name, sizes: [Expression], initial: Express
   @program.variables.push(Variable { name: name.text, base: @program.memory_size, size, extents })
   @program.memory_size = @program.memory_size.checked_add(size) else fail too_large
   @emit(:declare(id, value))
+  @writes.push(Write { variable: id, step: none })
   @define(name, :variable(id))
 }
 
@@ -93,20 +95,6 @@ fn Compiler.extent(edit self, array: Name, size: Expression) -> Int {
   }
 
   fail about(array, "needs sizes that are constant whole numbers above 0")
-}
-
-fn Compiler.assign(edit self, target: Reference, value: Expression) {
-  place = @place(target)
-  from = @expression(value)
-  @emit(:store(from, place))
-}
-
-fn Compiler.update(edit self, target: Reference, change: Link) {
-  place = @place(target)
-  operand = @expression(change.operand)
-  before = @load(place)
-  after = @binary(change.operator, before, operand)
-  @emit(:store(after, place))
 }
 
 fn Compiler.choose(edit self, branches: [Branch], otherwise: [Statement]) {

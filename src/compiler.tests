@@ -105,3 +105,36 @@ test "the limit on nesting counts the loops in calls" {
   expect output(deep + `while 0 { f() } print 1`) == "1"
   expect output(deep + `while 0 { while 0 { f() } }`).starts_with("loops can only nest 32 deep")
 }
+
+const preamble =
+  `var s = 5 var k = 1 var a[3] fn pure() { return 2 } fn bump() { s = 0 k = 2 return 1 } `
+
+fn accumulates(statement: Str) -> Bool {
+  compile(preamble + statement).instructions.any(instruction => instruction is :accumulate(_, _))
+}
+
+test "a sum is recognized however it's spelled" {
+  expect accumulates(each("s += k", "s -= k", "s = s + k - 2", "s = k * 2 + s", "s = s + pure()"))
+  expect accumulates("a[abs(-k + 1)] = a[ abs(-k+1) ] + s")
+  expect not accumulates(each("s *= 2", "s = k - s", "s = s * 2 + 1", "s = s < 1", "s = k + 1"))
+  expect not accumulates(each("a[k + 1] = a[k - 1] + 1", "a[1] = a[2] + 1", "a[k] = a[s] + 1"))
+}
+
+test "recognizing a sum doesn't change its value" {
+  expect output(preamble + "s = s + 1 + s print s") == "11"
+  expect output(preamble + "s = 9 - k + s - 2 print s") == "11"
+  expect output(preamble + "s = s + 1e17 - 1e17 print s") == "0"
+  expect output(preamble + "s = s + bump() print s") == "6"
+  expect output(preamble + "a[2] = 7 a[k] = bump() + a[k] print a[1]") == "8"
+}
+
+fn counters_of(body: Str) -> List<Text> {
+  program = compile("{preamble} for i in 0..3 \{ {body} }")
+  program.loops[0].counters.map(id => program.variables[id].name)
+}
+
+test "a loop's counters are the scalars that it only steps by one constant" {
+  expect counters_of(`k += 2 if i { k = k + 2 } s -= 0.5`) == ["k", "s"]
+  expect counters_of(each("k += i", "k += 1 k += 2", "k += 1 bump()", "a[0] += 1", "var n n += 1"))
+    .is_empty()
+}

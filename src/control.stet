@@ -2,13 +2,14 @@
 // depth to which loops nest is known before the model runs.
 part of compiler
 
-type OpenLoop { id: LoopId, breaks: List<Label> = [] }
+type OpenLoop { id: LoopId, first_write: Size, breaks: List<Label> = [] }
 
 type Function {
   entry: Label,
   parameters: List<Register>,
   answer: Register?,  // This is none unless every path returns a value.
   loop_depth: Int,
+  writes: List<Write>,
 }
 
 fn Compiler.for_loop(
@@ -52,12 +53,13 @@ fn Compiler.open_loop(edit self, take described: Loop) -> LoopId {
   @nest(1, described.at)
   id = LoopId(@program.loops.size)
   @program.loops.push(described)
-  @open_loops.push(OpenLoop { id })
+  @open_loops.push(OpenLoop { id, first_write: @writes.size })
   id
 }
 
 fn Compiler.close_loop(edit self) {
   closed = @open_loops.pop() else panic("each loop is opened before it's closed")
+  @program.loops[closed.id].counters = @counters(@writes[closed.first_write..])
   @emit(:leave_loop(false))
   for jump in closed.breaks { @fill(jump, :jump(@here())) }
 }
@@ -93,6 +95,7 @@ fn Compiler.define_function(edit self, name: Name, names: [Name], body: [Stateme
   answer = @new_register()
   @answer = answer
   @loop_depth = 0
+  first_write = @writes.size
 
   outer_names = @names_in_scope.size
   parameters = names.map(_ => @new_register())
@@ -108,6 +111,7 @@ fn Compiler.define_function(edit self, name: Name, names: [Name], body: [Stateme
     parameters,
     answer: if always_returns_value(body) and not has_bare_return(body) { answer } else { none },
     loop_depth: @loop_depth,
+    writes: summarize(@writes[first_write..]),
   }))
 }
 
@@ -155,5 +159,6 @@ fn Compiler.call(edit self, call: Call) -> Register? {
   }
 
   @emit(:call(function.entry))
+  @writes.extend(function.writes)
   function.answer
 }

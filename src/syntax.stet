@@ -41,3 +41,44 @@ pub type Action =
   | leave_loop
   | leave_function(Expression?)
   | print(List<PrintItem>)
+
+// Whether the two are the same formula, wherever each is written.
+pub fn Expression.is_like(self, other: Expression) -> Bool {
+  match self {
+    :number(a) => other is :number(b) and a == b
+    :reference(a) =>
+      other is :reference(b) and a.name.text == b.name.text and are_alike(a.indexes, b.indexes)
+    :call(a) =>
+      other is :call(b) and a.name.text == b.name.text and are_alike(a.arguments, b.arguments)
+    :unary(operator, a) =>
+      other is :unary(other_operator, b) and operator == other_operator and a.is_like(b)
+    :chain(first, a) => {
+      other is :chain(other_first, b)
+        and first.is_like(other_first)
+        and a.size == b.size
+        and every i in 0..a.size {
+          a[i].operator == b[i].operator and a[i].operand.is_like(b[i].operand)
+        }
+    }
+    :all_of(a) => other is :all_of(b) and are_alike(a, b)
+    :any_of(a) => other is :any_of(b) and are_alike(a, b)
+  }
+}
+
+fn are_alike(a: [Expression], b: [Expression]) -> Bool {
+  a.size == b.size and every i in 0..a.size { a[i].is_like(b[i]) }
+}
+
+// Every name that the expression reads or calls.
+pub fn Expression.names(self) -> List<Text> {
+  match self {
+    :number(_) => []
+    :reference(reference) => names_in(reference.indexes) + [reference.name.text]
+    :call(call) => names_in(call.arguments) + [call.name.text]
+    :unary(_, operand) => operand.names()
+    :chain(first, links) => first.names() + links.flat_map(link => link.operand.names())
+    :all_of(parts) | :any_of(parts) => names_in(parts)
+  }
+}
+
+fn names_in(parts: [Expression]) -> List<Text> { parts.flat_map(inner => inner.names()) }
