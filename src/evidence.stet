@@ -1,0 +1,52 @@
+// What was seen of each loop, before anything is concluded from it.
+import ./code { Address, SiteId, VariableId }
+
+pub table AccessKind | verb: Str {
+  load               | "reads"
+  store              | "writes"
+  accumulate         | "adds to"
+}
+
+// Passes count from 1 in each run of a loop.
+pub data Access { kind: AccessKind, site: SiteId, pass: Int }
+
+// An addition is both a read and a write, but two additions only ever make a `sum`.
+pub type DependencyKind =
+  | flow    // A pass reads a value that an earlier pass wrote.
+  | sum     // A pass adds to a value that an earlier pass added to.
+  | anti    // A pass overwrites a cell whose value from before the loop an earlier pass read.
+  | output  // A pass stores over a value that an earlier pass wrote.
+
+// Two accesses to one cell, in different passes of one run of a loop.
+pub data Dependency {
+  address: Address,
+  earlier: Access,
+  later: Access,
+  run: Int,
+  first_index: Int?,
+} where 1 <= earlier.pass < later.pass
+
+pub fn Dependency.distance(self) -> Int { @later.pass - @earlier.pass }
+
+// `nearest` is the first of those with the shortest distance.
+pub data Sightings { count: Int = 0, nearest: Dependency? = none }
+
+// How the passes of one loop shared one variable.
+pub data Usage {
+  flow: Sightings = Sightings {},
+  sum: Sightings = Sightings {},
+  anti: Sightings = Sightings {},
+  output: Sightings = Sightings {},
+}
+
+pub inline fn Usage.sightings(self, kind: DependencyKind) -> edit Sightings {
+  match kind {
+    :flow => @flow
+    :sum => @sum
+    :anti => @anti
+    :output => @output
+  }
+}
+
+// This covers all the runs of a loop, from wherever its function was called.
+pub data Evidence { runs: Int = 0, usages: Map<VariableId, Usage> = Map() }

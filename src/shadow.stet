@@ -1,0 +1,94 @@
+// The stamps that shadow each cell of memory, and what each access learns from them.
+//
+// The last write is enough to find every flow. The last read isn't enough to find every overwrite:
+// in `a[i] = a[i] * a[i + 1]`, a pass's own read of a[i] replaces the stamp that the pass before it
+// left. So a read of a value from before a loop is also kept for that loop's level.
+part of watcher
+
+type Levels = u32  // A set of nesting levels, with a bit for each.
+
+type Cell {
+  last_write: Stamp = untouched,
+  last_read: Stamp = untouched,
+  kept: Levels = 0,  // The levels that have a kept read, though its run may have ended since.
+}
+
+inline fn Watcher.note_read(edit self, address: Address, access: Stamp) {
+  cell = @cells[address]
+  if @nest.carrier(tick_of(cell.last_write)) is some(level) {
+    if is_addition(cell.last_write) and is_addition(access) {
+      @charge(level, :sum, address, cell.last_write, access)
+    } else {
+      @charge(level, :flow, address, cell.last_write, access)
+    }
+  }
+
+  written_depth = @nest.shared_depth(tick_of(cell.last_write))
+  if @nest.carrier(tick_of(cell.last_read)) is some(level) and level >= written_depth {
+    @keep_read(level, address)
+  }
+
+  @cells[address].last_read = access
+}
+
+inline fn Watcher.note_write(edit self, address: Address, access: Stamp) {
+  cell = @cells[address]
+  written_depth = @nest.shared_depth(tick_of(cell.last_write))
+  read_depth = @nest.shared_depth(tick_of(cell.last_read))
+
+  // These runs have read the cell and never written it. If the last read is this pass's own, it
+  // mustn't replace an earlier pass's.
+  for level in written_depth..read_depth {
+    if @is_in_earlier_pass(cell.last_read, level) or @kept_read(level, address) is none {
+      @keep_read(level, address)
+    }
+  }
+
+  each_level(@cells[address].kept, level => @check_overwrite(level, address, access))
+  if not is_addition(access) and @nest.carrier(tick_of(cell.last_write)) is some(level) {
+    @charge(level, :output, address, cell.last_write, access)
+  }
+
+  @cells[address].last_write = access
+}
+
+inline fn Watcher.check_overwrite(edit self, level: Size, address: Address, access: Stamp) {
+  if @kept_read(level, address) is some(kept) {
+    if not @is_in_earlier_pass(kept, level) { return }  // A later pass may yet write the cell.
+    if not (is_addition(kept) and is_addition(access)) {
+      @charge(level, :anti, address, kept, access)
+    }
+  }
+
+  @cells[address].kept &= ~only(level)
+}
+
+inline fn Watcher.keep_read(edit self, level: Size, address: Address) {
+  edit reads = @kept_reads[level]
+  if address >= reads.size { reads.grow_to(Int(address) + 1, untouched) }
+  reads[address] = @cells[address].last_read
+  @cells[address].kept |= only(level)
+}
+
+// Returns none unless the read was kept by the run that's open at this level now.
+inline fn Watcher.kept_read(self, level: Size, address: Address) -> Stamp? {
+  if @cells[address].kept & only(level) == 0 { return none }
+  open = try @nest.levels.get(level)
+  kept = @kept_reads[level][address]
+  if tick_of(kept) >= open.run_start { kept } else { none }
+}
+
+// The access has to be in the run that's open at this level.
+inline fn Watcher.is_in_earlier_pass(self, access: Stamp, level: Size) -> Bool {
+  tick_of(access) < @nest.levels[level].pass_start
+}
+
+inline fn only(level: Size) -> Levels { u32(1) << level }
+
+inline fn each_level(levels: Levels, visit: fn(Size)) {
+  var remaining = levels
+  while remaining != 0 {
+    visit(remaining.trailing_zeros())
+    remaining &= remaining - 1
+  }
+}

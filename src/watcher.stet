@@ -1,0 +1,127 @@
+// Follows a run of the machine, and gathers the evidence on every loop at once.
+part shadow
+
+import ./code { Address, LoopId, Program, SiteId, VariableId, max_loop_depth }
+import ./evidence { Access, AccessKind, Dependency, DependencyKind, Evidence, Usage }
+import ./machine { Observer }
+import ./nest { Nest }
+import ./pass_log { PassLog }
+import ./stamp { Stamp, is_addition, pack, site_of, tick_of, untouched }
+
+type Run { id: LoopId, first_index: Int?, passes: PassLog }
+
+// A site nearly always charges the same loop as it did last time, which saves a hash lookup.
+type SiteCache { variable: VariableId, id: LoopId? = none, slot: Size = 0 }
+
+pub type Watcher {
+  nest: Nest = Nest(),
+  runs: List<Run> = [],  // One for each level of the nest.
+  cells: List<Cell>,
+  kept_reads: List<List<Stamp>> = List.filled(max_loop_depth, []),  // By level, and then address.
+  loops: List<Evidence>,
+  usages: List<Usage> = [],
+  usage_slots: Map<(LoopId, VariableId), Size> = Map(),
+  sites: List<SiteCache>,
+}
+
+pub fn Watcher.new(program: Program) -> Watcher {
+  Watcher {
+    cells: List.filled(program.memory_size, Cell {}),
+    loops: program.loops.map(_ => Evidence {}),
+    sites: program.sites.map(site => SiteCache { variable: site.variable }),
+  }
+}
+
+// Returns the evidence on each of the program's loops.
+pub fn Watcher.evidence(self) -> List<Evidence> {
+  var loops = @loops
+  for (id, variable), slot in @usage_slots { loops[id].usages[variable] = @usages[slot] }
+  loops
+}
+
+pub Watcher is Observer {
+  fn enter_loop(edit self, id: LoopId, first_index: Int?, _steps: Int) {
+    @nest.enter()
+    @runs.push(Run { id, first_index, passes: PassLog() })
+    @loops[id].runs += 1
+  }
+
+  fn next_pass(edit self, _steps: Int) {
+    start = @nest.next_pass()
+    @runs[@runs.size - 1].passes.record(start, @nest.now)
+  }
+
+  fn leave_loop(edit self, _is_early: Bool, _steps: Int) {
+    @nest.leave()
+    _ = @runs.pop()
+  }
+
+  fn declare(edit self, base: Address, size: u32) { @cells[base..base + size].fill(Cell {}) }
+
+  fn load(edit self, address: Address, site: SiteId) {
+    @note_read(address, pack(@nest.now, site, false))
+  }
+
+  fn store(edit self, address: Address, site: SiteId) {
+    @note_write(address, pack(@nest.now, site, false))
+  }
+
+  fn accumulate(edit self, address: Address, site: SiteId) {
+    access = pack(@nest.now, site, true)
+    @note_read(address, access)
+    @note_write(address, access)
+  }
+}
+
+// Returns where to record how a loop uses the variable that a site accesses.
+inline fn Watcher.usage_slot(edit self, id: LoopId, site: SiteId) -> Size {
+  if @sites[site].id != id { @look_up_usage(id, site) }
+  @sites[site].slot
+}
+
+fn Watcher.look_up_usage(edit self, id: LoopId, site: SiteId) {
+  variable = @sites[site].variable
+  slot = @usage_slots.get_or_insert((id, variable), @usages.size)
+  if slot == @usages.size { @usages.push(Usage {}) }
+  @sites[site] = SiteCache { variable, id, slot }
+}
+
+// Charges the loop at `level` with a dependency of the present access on one in an earlier pass.
+inline fn Watcher.charge(
+  edit self,
+  level: Size,
+  kind: DependencyKind,
+  address: Address,
+  earlier: Stamp,
+  later: Stamp,
+) {
+  slot = @usage_slot(@runs[level].id, site_of(later))
+  edit sightings = @usages[slot].sightings(kind)
+  sightings.count += 1
+  if sightings.nearest is some(nearest) and nearest.distance() == 1 { return }
+
+  run = @runs[level]
+  found = Dependency {
+    address,
+    earlier: unpack(
+      earlier,
+      if kind is :anti { :load } else { :store },
+      run.passes.pass_at(tick_of(earlier)),
+    ),
+    later: unpack(later, if kind is :flow { :load } else { :store }, run.passes.finished + 1),
+    run: @loops[run.id].runs,
+    first_index: run.first_index,
+  }
+
+  if sightings.nearest is some(nearest) and nearest.distance() <= found.distance() { return }
+  sightings.nearest = found
+}
+
+// A stamp only says whether its access is an addition, so the caller says what else it could be.
+fn unpack(access: Stamp, otherwise: AccessKind, pass: Int) -> Access {
+  Access {
+    kind: if is_addition(access) { :accumulate } else { otherwise },
+    site: site_of(access),
+    pass,
+  }
+}

@@ -1,0 +1,58 @@
+import ./compiler
+import ./machine
+
+fn watch(program: Program) -> List<Evidence> {
+  var watcher = Watcher(program)
+  _ = machine.run(program, edit watcher, 3000, _ => {})
+  watcher.evidence()
+}
+
+// Lists each loop's dependencies, as its index, their kind and the passes of the nearest.
+fn charges(source: Str) -> Text {
+  program = compiler.compile("var x var y var a[20] var g[5, 5] " + source)
+  var found = List<Text>()
+  for id, seen in watch(program) {
+    for _, usage in seen.usages {
+      for kind in DependencyKind.all {
+        nearest = usage.sightings(kind).nearest else continue
+        found.push(
+          "{program.loops[id].index else "while"} {kind.name} {nearest.earlier.pass}-{nearest.later.pass}"
+        )
+      }
+    }
+  }
+
+  found.join(", ")
+}
+
+test "each kind of dependency is found, at its shortest distance" {
+  expect charges(`for i in 0..9 { a[i] = a[i] * x }`) == ""
+  expect charges(`for i in 3..9 { a[i] = a[i - 3] }`) == "i flow 1-4"
+  expect charges(`for i in 0..9 { a[i] = a[i + 2] }`) == "i anti 1-3"
+  expect charges(`for i in 0..9 { a[i % 4] = i }`) == "i output 1-5"
+  expect charges(`for i in 0..9 { if i == 0 or i == 5 or i == 7 { x += i } }`) == "i sum 6-8"
+}
+
+test "a dependency is charged to its own level" {
+  expect charges(`for i in 1..5 { for j in 1..5 { g[i, j] = g[i - 1, j] } }`) == "i flow 1-2"
+  expect charges(`for i in 1..5 { for j in 1..5 { g[i, j] = g[i, j - 1] } }`) == "j flow 1-2"
+  expect charges(`for i in 1..5 { for j in 1..5 { g[i, j] = g[i - 1, j - 1] } }`) == "i flow 1-2"
+  expect charges(`fn f(k) { for j in 0..5 { g[k, j] = g[k - 2, j] } } for i in 2..5 { f(i) }`)
+    == "i flow 1-3"
+}
+
+test "a later read doesn't hide an earlier one" {
+  expect charges(`for i in 0..9 { a[i] = a[i] * a[i + 1] }`) == "i anti 1-2"
+  expect charges(
+    `for i in 0..2 { for j in 0..3 { for k in 0..4 { let v = x if i + j + k == 6 { x = 1 } } } }`
+  ) == "i anti 1-2, j anti 2-3, k anti 3-4"
+}
+
+test "nor does a write in the same pass" {
+  expect charges(`for i in 0..3 { if i == 0 { y = x } x = i }`) == "i anti 1-2, i output 1-2"
+}
+
+test "a variable that's declared in a pass is that pass's own" {
+  expect charges(`fn f() { var t t += 1 return t } for i in 0..9 { var w[2] w[0] = w[1] + f() }`)
+    == ""
+}
