@@ -1,9 +1,14 @@
 import ./compiler
 import ./machine
+import ./plain_watcher { plain_evidence }
+import ./random_models { random_model }
+import ./tracing { Trace }
+
+const max_steps = 1500  // This cuts some of the random models short.
 
 fn watch(program: Program) -> List<Evidence> {
   var watcher = Watcher(program)
-  _ = machine.run(program, edit watcher, 3000, _ => {})
+  _ = machine.run(program, edit watcher, max_steps, _ => {})
   watcher.evidence()
 }
 
@@ -55,4 +60,14 @@ test "nor does a write in the same pass" {
 test "a variable that's declared in a pass is that pass's own" {
   expect charges(`fn f() { var t t += 1 return t } for i in 0..9 { var w[2] w[0] = w[1] + f() }`)
     == ""
+}
+
+test "the stamps give just the evidence that a search of the whole trace does" (batch: u32) {
+  set_time_limit(120s)
+  for i in 0..10 {
+    program = compiler.compile(random_model(10 * Int(batch) + i))
+    var recorder = Trace {}
+    _ = machine.run(program, edit recorder, max_steps, _ => {})
+    expect watch(program) == plain_evidence(program, recorder.events)
+  }
 }
