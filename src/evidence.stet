@@ -37,6 +37,14 @@ pub data Usage {
   sum: Sightings = Sightings {},
   anti: Sightings = Sightings {},
   output: Sightings = Sightings {},
+
+  // A load or a store of a cell that the same run also adds to.
+  plain_use: SiteId? = none,
+
+  // Of the cells that several passes wrote: did the run read one before it was rewritten, and was
+  // the value that a run left in one read afterward?
+  is_read_within: Bool = false,
+  is_read_after: Bool = false,
 }
 
 pub inline fn Usage.sightings(self, kind: DependencyKind) -> edit Sightings {
@@ -49,4 +57,10 @@ pub inline fn Usage.sightings(self, kind: DependencyKind) -> edit Sightings {
 }
 
 // This covers all the runs of a loop, from wherever its function was called.
-pub data Evidence { runs: Int = 0, usages: Map<VariableId, Usage> = Map() }
+pub data Evidence {
+  runs: Int = 0,
+  usages: Map<VariableId, Usage> = Map(),
+
+  // The loop's counters that all the finished passes of a run stepped equally often, in every run.
+  even_counters: List<VariableId> = [],
+}

@@ -1,6 +1,6 @@
 // The slow and obvious way to gather evidence. It has no stamps and no nesting levels: it takes one
 // run of one loop at a time, and searches the whole list of its accesses.
-import ./code { Address, LoopId, Program }
+import ./code { Address, LoopId, Program, SiteId }
 import ./evidence { Access, AccessKind, Dependency, DependencyKind, Evidence, Usage }
 import ./tracing { Event }
 
@@ -13,6 +13,7 @@ type Run {
   pass: Int = 1,
   is_open: Bool = true,
   touches: List<Touch> = [],
+  next_touches: Map<(Address, Int), AccessKind> = Map(),  // Each cell's first after the run.
 }
 
 fn Touch.reads(self) -> Bool { @access.kind is not :store }
@@ -20,15 +21,29 @@ fn Touch.writes(self) -> Bool { @access.kind is not :load }
 fn Touch.adds(self) -> Bool { @access.kind is :accumulate }
 
 pub fn plain_evidence(program: Program, events: [Event]) -> List<Evidence> {
-  var loops = program.loops.map(_ => Evidence {})
+  var loops = program.loops.map(written => Evidence { even_counters: written.counters })
   for run in split_into_runs(events) {
     edit seen = loops[run.id]
     seen.runs += 1
+    seen.even_counters.retain(id => run.steps_evenly(program.variables[id].base))
     for i, touch in run.touches {
       variable = program.sites[touch.access.site].variable
       history = run.touches[..i].filter(other => other.cell == touch.cell)
+      if plain_use(touch, history) is some(site) {
+        edit usage = seen.usages.get_or_insert(variable, Usage {})
+        usage.plain_use = usage.plain_use else site
+      }
+
       for (kind, source) in sources(touch, history) {
-        edit sightings = seen.usages.get_or_insert(variable, Usage {}).sightings(kind)
+        edit usage = seen.usages.get_or_insert(variable, Usage {})
+        if kind is :output {
+          if history.any(other => other.reads()) { usage.is_read_within = true }
+          if run.next_touches.get(touch.cell) is some(:load | :accumulate) {
+            usage.is_read_after = true
+          }
+        }
+
+        edit sightings = usage.sightings(kind)
         sightings.count += 1
         if sightings.nearest is some(best)
             and best.later.pass - best.earlier.pass <= touch.access.pass - source.access.pass {
@@ -82,6 +97,21 @@ fn sources(touch: Touch, history: [Touch]) -> List<(DependencyKind, Touch)> {
   found
 }
 
+fn plain_use(touch: Touch, history: [Touch]) -> SiteId? {
+  if not touch.adds() {
+    return if history.any(other => other.adds()) { touch.access.site } else { none }
+  }
+
+  plain = history.filter(other => not other.adds())
+  (plain.last_where(other => other.writes()) else plain.last())?.access.site
+}
+
+fn Run.steps_evenly(self, address: Address) -> Bool {
+  steps = @touches.filter(touch => touch.adds() and touch.cell.0 == address)
+  counts = List.filled_by(@pass - 1, i => steps.count(step => step.access.pass == i + 1))
+  counts.min() == counts.max()
+}
+
 fn split_into_runs(events: [Event]) -> List<Run> {
   var runs = List<Run>(), declarations = Map<Address, Int>()
   for event in events {
@@ -93,6 +123,10 @@ fn split_into_runs(events: [Event]) -> List<Run> {
       :load(address, site) | :store(address, site) | :accumulate(address, site) => {
         cell = (address, declarations[address])
         for edit run in runs {
+          if not run.is_open and not run.next_touches.has(cell) {
+            run.next_touches[cell] = kind_of(event)
+          }
+
           if run.is_open {
             run.touches.push(Touch {
               cell,

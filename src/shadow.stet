@@ -11,6 +11,8 @@ type Cell {
   last_write: Stamp = untouched,
   last_read: Stamp = untouched,
   kept: Levels = 0,  // The levels that have a kept read, though its run may have ended since.
+  rewritten: Levels = 0,  // The levels around the last write whose runs have an output dependency.
+  context: ContextId = outside_all_loops,  // The loops at those levels.
 }
 
 inline fn Watcher.note_read(edit self, address: Address, access: Stamp) {
@@ -28,6 +30,12 @@ inline fn Watcher.note_read(edit self, address: Address, access: Stamp) {
     @keep_read(level, address)
   }
 
+  if cell.rewritten & ~outermost(written_depth) != 0 {
+    @note_read_after(written_depth, address, site_of(access))
+  }
+
+  @check_plain_use(cell.last_write, access)
+  if is_addition(access) { @check_plain_use(cell.last_read, access) }
   @cells[address].last_read = access
 }
 
@@ -45,11 +53,25 @@ inline fn Watcher.note_write(edit self, address: Address, access: Stamp) {
   }
 
   each_level(@cells[address].kept, level => @check_overwrite(level, address, access))
-  if not is_addition(access) and @nest.carrier(tick_of(cell.last_write)) is some(level) {
-    @charge(level, :output, address, cell.last_write, access)
+  @cells[address].rewritten &= outermost(written_depth)
+  if not is_addition(access) {
+    @check_plain_use(cell.last_write, access)
+    @check_rewrite(address, access, read_depth)
   }
 
   @cells[address].last_write = access
+  @cells[address].context = @context
+}
+
+inline fn Watcher.check_rewrite(edit self, address: Address, access: Stamp, read_depth: Size) {
+  last_write = @cells[address].last_write
+  level = @nest.carrier(tick_of(last_write)) else return
+  @charge(level, :output, address, last_write, access)
+  @cells[address].rewritten |= only(level)
+  if level < read_depth {
+    slot = @usage_slot(@runs[level].id, site_of(access))
+    @usages[slot].is_read_within = true
+  }
 }
 
 inline fn Watcher.check_overwrite(edit self, level: Size, address: Address, access: Stamp) {
@@ -84,6 +106,7 @@ inline fn Watcher.is_in_earlier_pass(self, access: Stamp, level: Size) -> Bool {
 }
 
 inline fn only(level: Size) -> Levels { u32(1) << level }
+inline fn outermost(count: Size) -> Levels { u32((1 << count) - 1) }
 
 inline fn each_level(levels: Levels, visit: fn(Size)) {
   var remaining = levels

@@ -1,17 +1,22 @@
 // Follows a run of the machine, and gathers the evidence on every loop at once.
-part shadow
+part roles, shadow
 
 import ./code { Address, LoopId, Program, SiteId, VariableId, max_loop_depth }
 import ./evidence { Access, AccessKind, Dependency, DependencyKind, Evidence, Usage }
 import ./machine { Observer }
 import ./nest { Nest }
 import ./pass_log { PassLog }
-import ./stamp { Stamp, is_addition, pack, site_of, tick_of, untouched }
+import ./stamp { Stamp, Tick, is_addition, pack, site_of, tick_of, untouched }
 
-type Run { id: LoopId, first_index: Int?, passes: PassLog }
+type Run { id: LoopId, first_index: Int?, passes: PassLog, tallies: List<Tally> }
 
 // A site nearly always charges the same loop as it did last time, which saves a hash lookup.
-type SiteCache { variable: VariableId, id: LoopId? = none, slot: Size = 0 }
+type SiteCache {
+  variable: VariableId,
+  id: LoopId? = none,
+  slot: Size = 0,
+  mixed_run: Tick = 0,  // Every open run that had begun by then has a plain use of the variable.
+}
 
 pub type Watcher {
   nest: Nest = Nest(),
@@ -22,12 +27,17 @@ pub type Watcher {
   usages: List<Usage> = [],
   usage_slots: Map<(LoopId, VariableId), Size> = Map(),
   sites: List<SiteCache>,
+  additions: List<Int>,  // How many times each variable has been added to.
+  context: ContextId = outside_all_loops,
+  contexts: List<Context> = [Context { outer: outside_all_loops, id: 0, depth: 0 }],
+  context_ids: Map<(ContextId, LoopId), ContextId> = Map(),
 }
 
 pub fn Watcher.new(program: Program) -> Watcher {
   Watcher {
     cells: List.filled(program.memory_size, Cell {}),
-    loops: program.loops.map(_ => Evidence {}),
+    loops: program.loops.map(written => Evidence { even_counters: written.counters }),
+    additions: List.filled(program.variables.size, 0),
     sites: program.sites.map(site => SiteCache { variable: site.variable }),
   }
 }
@@ -42,18 +52,21 @@ pub fn Watcher.evidence(self) -> List<Evidence> {
 pub Watcher is Observer {
   fn enter_loop(edit self, id: LoopId, first_index: Int?, _steps: Int) {
     @nest.enter()
-    @runs.push(Run { id, first_index, passes: PassLog() })
+    @runs.push(Run { id, first_index, passes: PassLog(), tallies: @start_tallies(id) })
+    @context = @inner_context(id)
     @loops[id].runs += 1
   }
 
   fn next_pass(edit self, _steps: Int) {
     start = @nest.next_pass()
     @runs[@runs.size - 1].passes.record(start, @nest.now)
+    @check_tallies()
   }
 
   fn leave_loop(edit self, _is_early: Bool, _steps: Int) {
     @nest.leave()
     _ = @runs.pop()
+    @context = @contexts[@context].outer
   }
 
   fn declare(edit self, base: Address, size: u32) { @cells[base..base + size].fill(Cell {}) }
@@ -67,6 +80,7 @@ pub Watcher is Observer {
   }
 
   fn accumulate(edit self, address: Address, site: SiteId) {
+    @additions[@sites[site].variable] += 1
     access = pack(@nest.now, site, true)
     @note_read(address, access)
     @note_write(address, access)
