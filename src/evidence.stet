@@ -59,6 +59,10 @@ pub inline fn Usage.sightings(self, kind: DependencyKind) -> edit Sightings {
 // This covers all the runs of a loop, from wherever its function was called.
 pub data Evidence {
   runs: Int = 0,
+  passes: Int = 0,
+  has_repeated: Bool = false,  // Did any run finish two passes?
+  steps: Int = 0,              // This includes inner loops and calls.
+  saved_steps: Int = 0,        // The most that spreading every run across the cores could save.
   usages: Map<VariableId, Usage> = Map(),
 
   // The loop's counters that all the finished passes of a run stepped equally often, in every run.

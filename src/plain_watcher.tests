@@ -25,6 +25,7 @@ pub fn plain_evidence(program: Program, events: [Event]) -> List<Evidence> {
   for run in split_into_runs(events) {
     edit seen = loops[run.id]
     seen.runs += 1
+    if run.pass > 2 { seen.has_repeated = true }
     seen.even_counters.retain(id => run.steps_evenly(program.variables[id].base))
     for i, touch in run.touches {
       variable = program.sites[touch.access.site].variable

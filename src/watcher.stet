@@ -3,12 +3,21 @@ part roles, shadow
 
 import ./code { Address, LoopId, Program, SiteId, VariableId, max_loop_depth }
 import ./evidence { Access, AccessKind, Dependency, DependencyKind, Evidence, Usage }
+import ./gain { Cores, spread_steps }
 import ./machine { Observer }
 import ./nest { Nest }
 import ./pass_log { PassLog }
 import ./stamp { Stamp, Tick, is_addition, pack, site_of, tick_of, untouched }
 
-type Run { id: LoopId, first_index: Int?, passes: PassLog, tallies: List<Tally> }
+type Run {
+  id: LoopId,
+  first_index: Int?,
+  passes: PassLog,
+  tallies: List<Tally>,
+  steps_at_entry: Int,
+  steps_at_pass: Int,
+  longest_pass: Int = 0,
+}
 
 // A site nearly always charges the same loop as it did last time, which saves a hash lookup.
 type SiteCache {
@@ -19,6 +28,7 @@ type SiteCache {
 }
 
 pub type Watcher {
+  cores: Cores,
   nest: Nest = Nest(),
   runs: List<Run> = [],  // One for each level of the nest.
   cells: List<Cell>,
@@ -33,8 +43,9 @@ pub type Watcher {
   context_ids: Map<(ContextId, LoopId), ContextId> = Map(),
 }
 
-pub fn Watcher.new(program: Program) -> Watcher {
+pub fn Watcher.new(program: Program, cores: Cores) -> Watcher {
   Watcher {
+    cores,
     cells: List.filled(program.memory_size, Cell {}),
     loops: program.loops.map(written => Evidence { even_counters: written.counters }),
     additions: List.filled(program.variables.size, 0),
@@ -50,23 +61,42 @@ pub fn Watcher.evidence(self) -> List<Evidence> {
 }
 
 pub Watcher is Observer {
-  fn enter_loop(edit self, id: LoopId, first_index: Int?, _steps: Int) {
+  fn enter_loop(edit self, id: LoopId, first_index: Int?, steps: Int) {
     @nest.enter()
-    @runs.push(Run { id, first_index, passes: PassLog(), tallies: @start_tallies(id) })
+    @runs.push(Run {
+      id,
+      first_index,
+      passes: PassLog(),
+      tallies: @start_tallies(id),
+      steps_at_entry: steps,
+      steps_at_pass: steps,
+    })
+
     @context = @inner_context(id)
     @loops[id].runs += 1
   }
 
-  fn next_pass(edit self, _steps: Int) {
+  fn next_pass(edit self, steps: Int) {
     start = @nest.next_pass()
-    @runs[@runs.size - 1].passes.record(start, @nest.now)
+    edit run = @runs[@runs.size - 1]
+    run.passes.record(start, @nest.now)
+    run.longest_pass = max(run.longest_pass, steps - run.steps_at_pass)
+    run.steps_at_pass = steps
     @check_tallies()
   }
 
-  fn leave_loop(edit self, _is_early: Bool, _steps: Int) {
+  fn leave_loop(edit self, is_early: Bool, steps: Int) {
     @nest.leave()
-    _ = @runs.pop()
     @context = @contexts[@context].outer
+    run = @runs.pop() else panic("a loop is entered before it's left")
+    last_pass = steps - run.steps_at_pass
+    work = steps - run.steps_at_entry
+
+    edit seen = @loops[run.id]
+    seen.passes += run.passes.finished + Int(is_early and last_pass > 0)
+    seen.has_repeated = seen.has_repeated or run.passes.finished >= 2
+    seen.steps += work
+    seen.saved_steps += work - spread_steps(work, max(run.longest_pass, last_pass), @cores)
   }
 
   fn declare(edit self, base: Address, size: u32) { @cells[base..base + size].fill(Cell {}) }

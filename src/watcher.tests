@@ -7,7 +7,7 @@ import ./tracing { Trace }
 const max_steps = 1500  // This cuts some of the random models short.
 
 fn watch(program: Program) -> List<Evidence> {
-  var watcher = Watcher(program)
+  var watcher = Watcher(program, 4)
   _ = machine.run(program, edit watcher, max_steps, _ => {})
   watcher.evidence()
 }
@@ -68,6 +68,29 @@ test "the stamps give just the evidence that a search of the whole trace does" (
     program = compiler.compile(random_model(10 * Int(batch) + i))
     var recorder = Trace {}
     _ = machine.run(program, edit recorder, max_steps, _ => {})
-    expect watch(program) == plain_evidence(program, recorder.events)
+
+    // A trace has no step counts, so the work is only checked against its bounds.
+    loops = watch(program)
+    expect loops.all(seen => 0 <= 4 * seen.saved_steps <= 3 * seen.steps)
+    expect loops.map(seen => Evidence { ..seen, passes: 0, steps: 0, saved_steps: 0 })
+      == plain_evidence(program, recorder.events)
   }
+}
+
+fn work(source: Str) -> List<(Int, Int, Int)> {
+  watch(compiler.compile(source)).map(seen => (seen.passes, seen.steps, seen.saved_steps))
+}
+
+test "a run gains no more than its cores and its longest pass allow" {
+  // An empty pass takes one step, and so does leaving a loop.
+  expect work(`for i in 0..99 {}`) == [(99, 100, 75)]
+
+  // The outer passes take 5 steps and 104.
+  expect work(`for i in 0..2 { for j in 0..99 * i {} }`) == [(2, 110, 6), (99, 101, 75)]
+}
+
+test "a pass that's cut short counts, but a closing test doesn't" {
+  expect work(`for i in 0..9 { if i == 2 { break } }`)[0].0 == 3
+  expect work(`var n while n < 3 { n += 1 }`)[0].0 == 3
+  expect work(`for i in 0..1e9 {}`)[0].0 == max_steps - 1
 }
