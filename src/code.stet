@@ -56,6 +56,7 @@ pub data Loop {
   index: Text? = none,  // A `while` loop has none.
   exit_at: Size? = none,  // The first `while`, `break` or `return` that lets a pass end the loop.
   counters: List<VariableId> = [],  // The scalars that it only changes by adding one constant.
+  prints: Bool = false,
 }
 
 pub type Printed = label(Text) | value(Register)

@@ -19,6 +19,7 @@ type Compiler {
   names_in_scope: List<Text> = [],  // In the order that they were declared.
   block_depth: Int = 0,
   writes: List<Write> = [],  // All that the code so far can write, by itself or in its calls.
+  prints: Int = 0,           // How many statements and calls so far can print.
   open_loops: List<OpenLoop> = [],
   loop_depth: Int = 0,       // The deepest nesting so far in the function that's being compiled.
   answer: Register? = none,  // Where that function's result goes. It's none outside a function.
@@ -122,6 +123,7 @@ fn Compiler.print(edit self, items: [PrintItem]) {
 
   @emit(:print(u32(@program.printed_lines.size)))
   @program.printed_lines.push(line)
+  @prints += 1
 }
 
 fn Compiler.define(edit self, name: Name, take meaning: Meaning) {

@@ -2,7 +2,7 @@
 // depth to which loops nest is known before the model runs.
 part of compiler
 
-type OpenLoop { id: LoopId, first_write: Size, breaks: List<Label> = [] }
+type OpenLoop { id: LoopId, first_write: Size, prints_before: Int, breaks: List<Label> = [] }
 
 type Function {
   entry: Label,
@@ -10,6 +10,7 @@ type Function {
   answer: Register?,  // This is none unless every path returns a value.
   loop_depth: Int,
   writes: List<Write>,
+  prints: Bool,
 }
 
 fn Compiler.for_loop(
@@ -53,13 +54,14 @@ fn Compiler.open_loop(edit self, take described: Loop) -> LoopId {
   @nest(1, described.at)
   id = LoopId(@program.loops.size)
   @program.loops.push(described)
-  @open_loops.push(OpenLoop { id, first_write: @writes.size })
+  @open_loops.push(OpenLoop { id, first_write: @writes.size, prints_before: @prints })
   id
 }
 
 fn Compiler.close_loop(edit self) {
   closed = @open_loops.pop() else panic("each loop is opened before it's closed")
   @program.loops[closed.id].counters = @counters(@writes[closed.first_write..])
+  @program.loops[closed.id].prints = @prints > closed.prints_before
   @emit(:leave_loop(false))
   for jump in closed.breaks { @fill(jump, :jump(@here())) }
 }
@@ -96,6 +98,7 @@ fn Compiler.define_function(edit self, name: Name, names: [Name], body: [Stateme
   @answer = answer
   @loop_depth = 0
   first_write = @writes.size
+  prints_before = @prints
 
   outer_names = @names_in_scope.size
   parameters = names.map(_ => @new_register())
@@ -112,6 +115,7 @@ fn Compiler.define_function(edit self, name: Name, names: [Name], body: [Stateme
     answer: if always_returns_value(body) and not has_bare_return(body) { answer } else { none },
     loop_depth: @loop_depth,
     writes: summarize(@writes[first_write..]),
+    prints: @prints > prints_before,
   }))
 }
 
@@ -160,5 +164,6 @@ fn Compiler.call(edit self, call: Call) -> Register? {
 
   @emit(:call(function.entry))
   @writes.extend(function.writes)
+  @prints += Int(function.prints)
   function.answer
 }

@@ -56,6 +56,10 @@ pub inline fn Usage.sightings(self, kind: DependencyKind) -> edit Sightings {
   }
 }
 
+pub fn Usage.has(self, kind: DependencyKind) -> Bool { @sightings(kind).nearest is not none }
+
+pub fn Usage.is_shared(self) -> Bool { @has(:flow) or @has(:sum) or @has(:anti) or @has(:output) }
+
 // This covers all the runs of a loop, from wherever its function was called.
 pub data Evidence {
   runs: Int = 0,

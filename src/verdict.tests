@@ -1,0 +1,114 @@
+import ./compiler
+import ./machine
+import ./random_models { random_model }
+import ./watcher { Watcher }
+
+type Scouted { program: Program, ranking: List<Assessment>, output: Text }
+
+fn scout(source: Str) -> Scouted {
+  program = compiler.compile(source)
+  var watcher = Watcher(program, 4), output = ""
+  outcome = machine.run(program, edit watcher, 10_000_000, line => output.add(line))
+  expect outcome.is_finished
+  Scouted { program, ranking: rank(program, watcher.evidence()), output }
+}
+
+// Sums up the assessment of the first loop.
+fn judged(source: Str) -> Text {
+  scouted = scout("var s var k var t var a[40] var b[40] " + source)
+  first = scouted.ranking.first_where(entry => entry.id == 0) else panic("there's no loop")
+  findings =
+    first.findings.map(found => ", {scouted.program.variables[found.variable].name} {found.role}")
+  first.verdict.words + findings.join("").replace(":", "")
+}
+
+fn body(text: Str) -> Text { judged("for i in 0..9 \{ {text} }") }
+
+test "sums" {
+  expect body(`s = s + a[i]`) == "safe with changes, s sum"
+  expect body(`a[i % 3] += b[i]`) == "safe with changes, a sum"
+  expect body(`a[20] -= b[i] * a[i]`) == "safe with changes, a sum"
+  expect body(`if i % 2 { k += 1 }`) == "safe with changes, k sum"
+  expect body(`a[i] += 1`) == "independent"
+}
+
+test "a total that a pass looks at or resets isn't a sum" {
+  expect body(`s += a[i] b[i] = s`) == "blocked, s obstacle(sum)"
+  expect body(`b[i] = s s += a[i]`) == "blocked, s obstacle(flow)"
+  expect body(`s += s`) == "blocked, s obstacle(flow)"
+  expect body(`s = max(s, a[i])`) == "blocked, s obstacle(flow)"
+  expect body(`s += a[i] if i == 8 { s = 0 }`) == "blocked, s obstacle(sum)"
+  expect body(`if i == 0 { s = 0 } s += a[i]`) == "blocked, s obstacle(sum)"
+}
+
+test "a counter can be read only if every pass steps it equally" {
+  expect body(`a[k] = 1 k += 2`) == "safe with changes, k counter"
+  expect body(`for j in 0..3 { a[k] = 1 k += 1 }`) == "safe with changes, k counter"
+  expect body(`for j in 0..i { a[k] = 1 k += 1 }`) == "blocked, k obstacle(flow)"
+  expect body("a[i] = k if i != {each(0, 4, 8)} \{ k += 1 }") == "blocked, k obstacle(flow)"
+}
+
+test "scratch is written before it's read" {
+  expect body(`t = a[i] b[i] = t * t`) == "safe with changes, t scratch"
+  expect body(`t = 0 for j in 0..3 { t += a[j] } b[i] = t`) == "safe with changes, t scratch"
+  expect body(`for j in 0..3 { a[j] = i } b[i] = a[1]`) == "safe with changes, a scratch"
+  expect body(`a[0] = i a[1] += a[0]`) == "safe with changes, a sum_and_scratch"
+  expect body(`if i != 5 { t = a[i] } b[i] = t`) == "blocked, t obstacle(flow)"
+  expect body(`if i != 0 { t = a[i] } b[i] = t`) == "blocked, t obstacle(anti)"
+}
+
+test "an array that holds the loop's results isn't scratch" {
+  expect body(`a[i % 3] = i`) == "blocked, a obstacle(output)"
+  expect judged(`for i in 0..9 { a[i % 3] = i b[i] = a[i % 3] } print a[0]`)
+    == "blocked, a obstacle(output)"
+}
+
+test "a loop that prints, or that a pass can end, needs changes" {
+  expect body(each(`print a[i]`, `if a[i] { break }`)) == "safe with changes"
+  expect judged(`fn f() { print 1 } for i in 0..9 { f() }`) == "safe with changes"
+  expect judged(`while k < 9 { a[k] = 1 k += 1 }`) == "safe with changes, k counter"
+  expect judged(`while t < 5 { k += 1 t = k }`) == "blocked, k counter, t obstacle(flow)"
+}
+
+test "fewer than two whole passes show nothing" {
+  expect judged(
+    each(
+      `for i in 0..1 { s *= 2 }`,
+      `if 0 { for i in 0..9 {} }`,
+      `for i in 0..9 { if i { break } s *= 2 }`,
+    )
+  ) == "no evidence"
+}
+
+test "one bad run of a loop blocks it" {
+  expect judged(`fn f(d) { for i in 1..9 { a[i] = a[i - d] } } f(0) f(1) f(0)`)
+    == "blocked, a obstacle(flow)"
+}
+
+test "safe loops are ranked by gain, and then the rest" {
+  scouted =
+    scout(`var x for i in 0..9 {} for i in 0..999 { x *= 2 } for i in 0..99 {} for i in 0..9 {}`)
+  expect scouted.ranking.map(entry => entry.id) == [2, 0, 3, 1]
+}
+
+// This asks what the user relies on, without any notion of a dependency.
+test "a safe loop with only sums and scratch gives the same results backward" (batch: u32) {
+  set_time_limit(120s)
+  for i in 0..10 {
+    source = random_model(10 * Int(batch) + i)
+    forward = scout(source)
+    for entry in forward.ranking {
+      written = forward.program.loops[entry.id]
+      if not entry.verdict.is_safe or written.exit_at is not none { continue }
+      if entry.findings.any(found => found.role is :counter or found.usage.is_read_after) {
+        continue
+      }
+
+      header = source[written.at..].lines()[0]
+      end = header.cut_text("..").1?.first_bytes(1) else panic("a `for` has a range")
+      expect scout(
+        source.replace(header + "\n", header.replace("= ", "= {end} - 1 - ") + "\n")
+      ).output == forward.output
+    }
+  }
+}
