@@ -1,0 +1,166 @@
+// Words the ranking for an engineer: a table of all the loops, and then what was found in each.
+import scan { LineIndex }
+import unicode
+import ./code { Address, Program, Variable }
+import ./evidence { Access, Dependency, DependencyKind }
+import ./gain { Cores, speedup }
+import ./machine { Outcome }
+import ./verdict { Assessment, Finding }
+
+pub data Report {
+  program: Program,
+  lines: LineIndex,
+  outcome: Outcome,
+  cores: Cores,
+  ranking: List<Assessment>,
+}
+
+pub fn Report.render(self) -> Text {
+  var sections: List<Text> = [@scope()]
+  sections.push(if @ranking.is_empty() { "The model has no loops." } else { @summary() })
+  for i, entry in @ranking { sections.push(@details(i + 1, entry)) }
+  sections.join("\n\n")
+}
+
+fn Report.scope(self) -> Text {
+  ending = if @outcome.is_finished { "" } else { ", which was stopped before its end" }
+  """
+    This evidence covers only this run of {counted(@outcome.steps, "step", "steps")}{ending}.
+    Other inputs, sizes or branches may have dependencies that it didn't.
+    """
+}
+
+fn Report.summary(self) -> Text {
+  var rows: List<List<Text>> = [["rank", "loop", "at", "work", "gain", "verdict"]]
+  for i, entry in @ranking {
+    share = 100.0 * F64(entry.evidence.steps) / F64(@outcome.steps)
+    gain = "{speedup(@outcome.steps, entry.evidence.saved_steps).to_fixed(2)}x"
+    rows.push([
+      "{i + 1}",
+      @title(entry),
+      @position(@program.loops[entry.id].at),
+      "{share.to_fixed(1)}%",
+      if entry.verdict.is_safe { "{gain} " } else { "({gain})" },
+      @conclusion(entry),
+    ])
+  }
+
+  """
+    {unicode.format_table(rows, [:right, :left, :left, :right, :right, :left])}
+    Gain is the most that the whole model could speed up, with that loop on {counted(@cores, "core", "cores")}.
+    It's in parentheses if the loop isn't known to be safe. Work includes inner loops.
+    """
+}
+
+fn Report.title(self, entry: Assessment) -> Text {
+  if @program.loops[entry.id].index is some(index) { "for {index}" } else { "while" }
+}
+
+fn Report.conclusion(self, entry: Assessment) -> Text {
+  obstacles = entry.findings.filter(found => found.role is :obstacle(_))
+  if obstacles.is_empty() { return entry.verdict.words }
+  names = obstacles.map(found => @program.variables[found.variable].name)
+  "{entry.verdict.words} by {names.join(", ")}"
+}
+
+fn Report.details(self, rank: Int, entry: Assessment) -> Text {
+  written = @program.loops[entry.id]
+  passes = counted(entry.evidence.passes, "pass", "passes")
+  runs = counted(entry.evidence.runs, "run", "runs")
+  var lines: List<Text> = [
+    "{rank}. {@title(entry)} at {@position(written.at)}: {entry.verdict.words} ({passes} in {runs})",
+  ]
+
+  if entry.verdict is :no_evidence { return lines[0] + "\n   No run finished two passes." }
+  for found in entry.findings.sorted_by(one => (one.role is not :obstacle(_), one.variable)) {
+    lines.append(@finding(found, written.index))
+  }
+
+  if written.exit_at is some(at) {
+    lines.push(
+      "exit at {@position(at)}: a pass decides when the loop ends; find the end before spreading it"
+    )
+  }
+
+  if written.prints {
+    lines.push("print: passes can print; keep their lines in order")
+  }
+
+  lines.join("\n   ")
+}
+
+fn Report.finding(self, found: Finding, index: Text?) -> List<Text> {
+  variable = @program.variables[found.variable]
+  name = variable.name
+  target = if variable.extents.is_empty() { "it" } else { "the cells they share" }
+  sum = "sum {name}: passes only add to {target}; keep a total on each core"
+  last = if found.usage.is_read_after { ", and keep the last one written" } else { "" }
+  scratch = "scratch {name}: passes write {target} before any read; give each a copy{last}"
+  match found.role {
+    :counter => [
+      "counter {name}: it moves equally in every pass; work it out from the pass's number",
+    ]
+    :sum => [sum]
+    :scratch => [scratch]
+    :sum_and_scratch => [sum, scratch]
+    :obstacle(kind) => @obstacle(found, kind, index)
+  }
+}
+
+table explanation(kind: DependencyKind) -> Str {
+  :flow   => "a pass reads what an earlier pass wrote"
+  :sum    => "passes add to it in turn, and it's more than a sum"
+  :anti   => "a pass overwrites what an earlier pass read"
+  :output => "passes write the same cell, so their order decides its value"
+}
+
+fn Report.obstacle(self, found: Finding, kind: DependencyKind, index: Text?) -> List<Text> {
+  variable = @program.variables[found.variable]
+  sightings = found.usage.sightings(kind)
+  nearest = sightings.nearest else panic("an obstacle is of a kind that was seen")
+  var lines: List<Text> = [
+    "obstacle {variable.name}: {explanation(kind)}",
+    "  " + @citation(nearest, nearest.earlier, index),
+    "  " + @citation(nearest, nearest.later, index),
+    "  distance {counted(nearest.distance(), "pass", "passes")}, in run {nearest.run.with_commas()}; the nearest of {sightings.count.with_commas()} seen",
+  ]
+
+  if kind is :sum and found.usage.plain_use is some(site) {
+    lines.push("  the loop also reads or sets it at {@position(@program.sites[site].at)}")
+  }
+
+  lines
+}
+
+fn Report.citation(self, dependency: Dependency, access: Access, index: Text?) -> Text {
+  var pass = "pass {access.pass.with_commas()}"
+  if index is some(name) and dependency.first_index is some(first) {
+    pass.add(" ({name} = {first + access.pass - 1})")
+  }
+
+  site = @program.sites[access.site]
+  cell = cell_name(@program.variables[site.variable], dependency.address)
+  "{pass} {access.kind.verb} {cell} at {@position(site.at)}"
+}
+
+fn cell_name(variable: Variable, address: Address) -> Text {
+  if variable.extents.is_empty() { return variable.name }
+  var offset = address - variable.base, indexes = List<Text>()
+  for extent in reverse variable.extents {
+    indexes.push("{offset % extent}")
+    offset /= extent
+  }
+
+  "{variable.name}[{indexes.reversed().join(", ")}]"
+}
+
+fn Report.position(self, at: Size) -> Text {
+  position = @lines.position(at)
+  "{position.line}:{position.column}"
+}
+
+fn counted(count: Int, one: Str, many: Str) -> Text {
+  "{count.with_commas()} {if count == 1 { one } else { many }}"
+}
+
+expect cell_name(Variable { name: "a", base: 10, size: 24, extents: [2, 3, 4] }, 29) == "a[1, 1, 3]"
