@@ -25,9 +25,32 @@ type Compiler {
   answer: Register? = none,  // Where that function's result goes. It's none outside a function.
 }
 
-pub fn compile(source: Str) -> Program {
+// Gives one of the model's top-level constants another value.
+pub data Override { name: Text, value: F64 }
+pub data NoSuchConstant { name: Text }
+
+pub fn compile(source: Str) -> Program { translate(parser.parse(source)) }
+
+pub fn compile_with(source: Str, overrides: [Override]) -> Program {
+  var statements = parser.parse(source)
+  for change in overrides { apply_override(edit statements, change) }
+  translate(statements)
+}
+
+fn apply_override(edit statements: [Statement], change: Override) {
+  for edit statement in statements {
+    if statement.action is :constant(name, _) and name.text == change.name {
+      statement.action = :constant(name, :number(change.value))
+      return
+    }
+  }
+
+  fail NoSuchConstant { name: change.name }
+}
+
+fn translate(statements: [Statement]) -> Program {
   var compiler = Compiler {}
-  for statement in parser.parse(source) { compiler.statement(statement) }
+  for statement in statements { compiler.statement(statement) }
   compiler.emit(:halt)
   take compiler.program
 }

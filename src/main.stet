@@ -4,10 +4,11 @@
 import cli
 import io
 import scan
-import ./compiler
+import ./compiler { NoSuchConstant, Override }
 import ./gain { Cores }
 import ./machine
 import ./report { Report }
+import ./syntax { Mistake }
 import ./verdict
 import ./watcher { Watcher }
 
@@ -15,18 +16,26 @@ import ./watcher { Watcher }
 const most_steps = 8_000_000_000_000
 
 type StepLimit = Int where 1 <= it <= most_steps
+type Assignment = Text where parse_override(it) is not none, "must be like cells=400"
 
 // Runs a model, and reports which of its loops look safe to spread across cores.
 data Options {
   model: cli.File,        // the model's source
   cores: Cores = 8,       // estimate gains for N cores
+  set: List<Assignment>,  // give a top-level const another value
   max_steps: StepLimit?,  // stop after about N steps, and report on those
 }
 
-Options is cli.Cli { model as "MODEL" }
+Options is cli.Cli { model as "MODEL", set as "--set NAME=NUMBER" }
+
+fn parse_override(assignment: Str) -> Override? {
+  (name, some(number)) = assignment.cut('=') else return none
+  value = try number.to_float()
+  if value.is_finite() { Override { name, value } } else { none }
+}
 
 fn scout(source: Str, options: Options) {
-  program = compiler.compile(source)
+  program = compiler.compile_with(source, options.set.filter_map(given => parse_override(given)))
   var watcher = Watcher(program, options.cores), has_printed = false
   outcome = machine.run(program, edit watcher, options.max_steps else most_steps, line => {
     has_printed = true
@@ -42,10 +51,16 @@ fn scout(source: Str, options: Options) {
 fn main() -> u8 {
   options = cli.read<Options>("scout") catch e { return cli.report(e) }
   source = io.read_text(options.model.path()) catch e { return io.report(2, "scout: {e}") }
-  scout(source, options) catch mistake {
-    at = scan.position(source, mistake.at)
-    io.print_error("{options.model.text()}:{at.line}:{at.column}: {mistake.message}")
-    return 1
+  scout(source, options) catch failure {
+    return match failure {
+      Mistake(mistake) => {
+        at = scan.position(source, mistake.at)
+        io.print_error("{options.model.text()}:{at.line}:{at.column}: {mistake.message}")
+        1
+      }
+      NoSuchConstant(unknown) =>
+        io.report(2, "scout: the model has no top-level const {unknown.name}")
+    }
   }
 
   0

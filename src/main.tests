@@ -94,6 +94,16 @@ test "each exit code" with scenarios {
   })
 }
 
+test "another value of a constant can change the verdict" with scenarios {
+  with_model(`const lag = 0 var a[9] for i in 2..9 { a[i] = a[i - lag] }`, () => {
+    expect run_command("model").stdout.contains("independent")
+    expect run_command("model --set lag=2").stdout.contains("blocked by a")
+    expect run_command("model --set a=2")
+      == CommandResult { exit_code: 2, stderr: "scout: the model has no top-level const a\n" }
+    expect run_command("model --set {each("lag", "lag=x", "lag=1e999")}").exit_code == 2
+  })
+}
+
 const every_construct = """
   const n = 3 var g[n, 2] = 1 var s
   fn f(p) \{ for j in 0..2 \{ if p < j or not s \{ return j } } return -1e0 }
