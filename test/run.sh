@@ -27,6 +27,23 @@ echo 'var a[9] a[9] = 1' > model
 expect_exit 1 "$PROGRAM" model
 expect_text err 'model:1:10: an index'
 
+expect_exit 0 "$PROGRAM" "$(dirname "$0")/../examples/desalination.model"
+sed -n 's/^\([0-9]\. .*\) (.*/\1/p' out > verdicts
+diff - verdicts <<'END'
+1. for v at 47:3: safe with changes
+2. for v at 60:3: safe with changes
+3. for c at 61:5: safe with changes
+4. for v at 71:3: safe with changes
+5. for c at 72:5: independent
+6. for c at 75:5: independent
+7. for hour at 43:1: blocked
+8. for c at 50:5: blocked
+9. while at 35:3: blocked
+END
+for finding in 'counter reading' 'sum water_made' 'scratch smoothed' 'obstacle fouling'; do
+  expect_text out "$finding:"
+done
+
 expect_exit 2 "$PROGRAM" missing
 expect_text err 'no such file or folder'
 
