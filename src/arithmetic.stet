@@ -66,6 +66,24 @@ pub inline fn whole(x: F64) -> Int? {
   if F64(number) == x { number } else { none }
 }
 
+// Adding this to a small whole number leaves that number in the low bits of the sum.
+const index_bias = F64(1 << 52)
+
+// Returns x if it's a whole number in `0..extent`. Every access needs this, and it takes two
+// branches where a checked conversion takes six.
+pub inline fn index_below(x: F64, extent: u32) -> u32? {
+  biased = x + index_bias
+  index = biased.bits() -% index_bias.bits()
+  if index < extent and biased - index_bias == x { u32(index) } else { none }
+}
+
+test "the quick index agrees with a checked conversion" (other: F64, near: i32, extent: u32) {
+  edge = each(0.0, -0.0, F64(near), F64(extent), F64(extent) - 1.0, -index_bias, F64.nan(), other)
+  x = each(edge, edge + 0.5, edge.nextafter(F64.infinity()), edge.nextafter(-F64.infinity()))
+  expect index_below(x, extent)
+    == if whole(x) is some(n) and 0 <= n < extent { u32(n) } else { none }
+}
+
 expect whole(-3.0) == -3
 expect whole(each(0.5, 1e300, F64.nan())) is none
 expect Binary.remainder.apply(-1.0, 5.0) == 4.0

@@ -1,5 +1,5 @@
 // Runs a program, and tells an observer about every loop pass and every access to memory.
-import ./arithmetic { whole }
+import ./arithmetic { index_below, whole }
 import ./code { Address, Label, LoopId, Place, Printed, Program, SiteId }
 import ./syntax { Mistake }
 
@@ -119,8 +119,7 @@ inline fn checked_index(program: Program, value: F64, extent: u32, site: SiteId)
   // This is what keeps one variable's accesses out of another's cells.
   claim if succeeds { result < extent }
 
-  if whole(value) is some(index) and 0 <= index < extent { return u32(index) }
-  fail bad_index(program, value, extent, site)
+  index_below(value, extent) else fail bad_index(program, value, extent, site)
 }
 
 fn bad_index(program: Program, value: F64, extent: u32, id: SiteId) -> Mistake {

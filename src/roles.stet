@@ -41,8 +41,9 @@ inline fn Watcher.check_plain_use(edit self, earlier: Stamp, access: Stamp) {
 }
 
 fn Watcher.note_plain_use(edit self, depth: Size, site: SiteId, plain: Stamp) {
+  noted_depth = @nest.shared_depth(@sites[site].mixed_run)
   @sites[site].mixed_run = @nest.levels[depth - 1].run_start
-  for level in 0..depth {
+  for level in noted_depth..depth {
     slot = @usage_slot(@runs[level].id, site)
     if @usages[slot].plain_use is none { @usages[slot].plain_use = site_of(plain) }
   }

@@ -5,6 +5,9 @@
 // left. So a read of a value from before a loop is also kept for that loop's level.
 part of watcher
 
+// Models mostly sweep forward through their arrays.
+const prefetch_distance = 16
+
 type Levels = u32  // A set of nesting levels, with a bit for each.
 
 type Cell {
@@ -16,6 +19,7 @@ type Cell {
 }
 
 inline fn Watcher.note_read(edit self, address: Address, access: Stamp) {
+  @cells.prefetch(Int(address) + prefetch_distance)
   cell = @cells[address]
   if @nest.carrier(tick_of(cell.last_write)) is some(level) {
     if is_addition(cell.last_write) and is_addition(access) {
@@ -40,6 +44,7 @@ inline fn Watcher.note_read(edit self, address: Address, access: Stamp) {
 }
 
 inline fn Watcher.note_write(edit self, address: Address, access: Stamp) {
+  @cells.prefetch(Int(address) + prefetch_distance)
   cell = @cells[address]
   written_depth = @nest.shared_depth(tick_of(cell.last_write))
   read_depth = @nest.shared_depth(tick_of(cell.last_read))

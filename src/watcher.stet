@@ -127,7 +127,7 @@ fn Watcher.look_up_usage(edit self, id: LoopId, site: SiteId) {
   variable = @sites[site].variable
   slot = @usage_slots.get_or_insert((id, variable), @usages.size)
   if slot == @usages.size { @usages.push(Usage {}) }
-  @sites[site] = SiteCache { variable, id, slot }
+  @sites[site] = SiteCache { ..@sites[site], id, slot }
 }
 
 // Charges the loop at `level` with a dependency of the present access on one in an earlier pass.
