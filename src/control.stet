@@ -9,7 +9,7 @@ type Function {
   parameters: List<Register>,
   answer: Register?,  // This is none unless every path returns a value.
   loop_depth: Int,
-  writes: List<Write>,
+  writes: List<Write>,  // This leaves out its own variables, which no caller can see.
   prints: Bool,
 }
 
@@ -98,6 +98,7 @@ fn Compiler.define_function(edit self, name: Name, names: [Name], body: [Stateme
   @answer = answer
   @loop_depth = 0
   first_write = @writes.size
+  first_local = @program.variables.size
   prints_before = @prints
 
   outer_names = @names_in_scope.size
@@ -114,7 +115,7 @@ fn Compiler.define_function(edit self, name: Name, names: [Name], body: [Stateme
     parameters,
     answer: if always_returns_value(body) and not has_bare_return(body) { answer } else { none },
     loop_depth: @loop_depth,
-    writes: summarize(@writes[first_write..]),
+    writes: summarize(@writes[first_write..]).filter(write => write.variable < first_local),
     prints: @prints > prints_before,
   }))
 }
