@@ -1,0 +1,46 @@
+#!/bin/sh
+# Tries the built program, $PROGRAM, on a long run and at the machine's limits.
+set -eu
+
+expect_text() {
+  grep -qF -- "$2" "$1" || { echo "expected '$2' in $1, but got: $(head -40 "$1")"; exit 1; }
+}
+
+# One dependency spans a million passes of uneven length.
+cat > model <<'END'
+var a[1e6]
+for i in 0..1e6 {
+  for j in 0..i % 7 + 1 { a[i] += j }
+  if i == 999999 { a[i] = a[3] }
+}
+END
+"$PROGRAM" model > out
+expect_text out 'pass 4 (i = 3) adds to a[3] at 3:27'
+expect_text out 'distance 999,996 passes, in run 1; the nearest of 1 seen'
+expect_text out 'for j at 3:3: safe with changes'
+
+# The deepest level is charged like any other.
+{
+  echo 'var a[3]'
+  seq 31 | sed 's/.*/for i& in 0..1 {/'
+  echo 'for last in 0..2 { a[last] = a[last] * a[last + 1] }'
+  seq 31 | sed 's/.*/}/'
+} > model
+"$PROGRAM" model > out
+expect_text out 'for last at 33:1: blocked'
+[ "$(grep -c obstacle out)" = 1 ]
+
+# The last site that a stamp can name is cited, and one more is refused.
+{
+  echo 'var x'
+  seq 1048575 | sed 's/.*/x = 1/'
+  echo 'for i in 0..2 { x *= 2 }'
+} > model
+"$PROGRAM" model > out
+expect_text out 'pass 1 (i = 0) writes x at 1048577:17'
+
+echo 'x = 1' >> model
+code=0
+"$PROGRAM" model 2> err || code=$?
+[ "$code" = 1 ]
+expect_text err 'one more than the 1,048,576 uses'
