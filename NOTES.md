@@ -20,3 +20,22 @@
 5. Loops are ranked by possible gain, and no gain is more than the cores could give.
 6. Every report says that its evidence covers only this run, and a loop that never made two passes
    is never called safe.
+
+## Other rules
+- Safe loops rank above all others, whose gain isn't possible yet. Ties keep the source's order.
+- Gain counts every machine step alike, and takes cores to cost nothing to start. The gains of loops
+  that nest don't add up.
+- A loop in a function has one verdict for all its callers, and one blocked run blocks it.
+- A variable that's declared in a loop or a function is new each time, so passes don't share it.
+- A variable has at most one obstacle in a loop. Reading another pass's result comes first, then a
+  total that's also read or set, an overwritten read, and two writes.
+- A `while` loop's test belongs to the pass that it begins, so an obstacle may cite the closing test
+  as one pass more than the loop made.
+- A count that only some passes step is listed as a sum if no pass reads it, and is an obstacle if
+  one does. So is a variable whose step isn't a constant.
+- `a[f(i)] = a[f(i)] + 1` isn't a sum if `f` is the model's own function, but `a[f(i)] += 1` is. Nor
+  is `s = s + f()`, if `f` can write `s`.
+- `s += f()` and its like read `s` after the call.
+- A loop that can print is at best "safe with changes".
+- `%` takes the sign of its divisor. Dividing by 0 gives an infinity or NaN, and isn't a mistake.
+- A model that fails as it runs, as with a bad index, gets no report.
