@@ -45,9 +45,10 @@ fn Report.summary(self) -> Text {
     ])
   }
 
+  cores = counted(@cores, "core", "cores")
   """
     {unicode.format_table(rows, [:right, :left, :left, :right, :right, :left])}
-    Gain is the most that the whole model could speed up, with that loop on {counted(@cores, "core", "cores")}.
+    Gain is the most that the whole model could speed up, with that loop on {cores}.
     It's in parentheses if the loop isn't known to be safe. Work includes inner loops.
     """
 }
@@ -118,11 +119,13 @@ fn Report.obstacle(self, found: Finding, kind: DependencyKind, index: Text?) -> 
   variable = @program.variables[found.variable]
   sightings = found.usage.sightings(kind)
   nearest = sightings.nearest else panic("an obstacle is of a kind that was seen")
+  distance = counted(nearest.distance(), "pass", "passes")
+  count = sightings.count.with_commas()
   var lines: List<Text> = [
     "obstacle {variable.name}: {explanation(kind)}",
     "  " + @citation(nearest, nearest.earlier, index),
     "  " + @citation(nearest, nearest.later, index),
-    "  distance {counted(nearest.distance(), "pass", "passes")}, in run {nearest.run.with_commas()}; the nearest of {sightings.count.with_commas()} seen",
+    "  distance {distance}, in run {nearest.run.with_commas()}; the nearest of {count} seen",
   ]
 
   if kind is :sum and found.usage.plain_use is some(site) {
