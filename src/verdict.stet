@@ -1,4 +1,6 @@
 // Decides what the evidence means: which shared variables are harmless, and which block a loop.
+part verdict_rules
+
 import ./code { Loop, LoopId, Program, Variable, VariableId }
 import ./evidence { DependencyKind, Evidence, Usage }
 
@@ -22,41 +24,26 @@ pub data Assessment { id: LoopId, verdict: Verdict, findings: List<Finding>, evi
 
 // Safe loops come first, since the others' gain isn't possible yet.
 pub fn rank(program: Program, loops: [Evidence]) -> List<Assessment> {
+  // Each loop is there once, and is judged on its own evidence.
   claim result.size == loops.size
+  claim every id in 0..loops.size { result.count(entry => entry.id == id) == 1 }
+  claim every entry in result {
+    entry.id < loops.size and identical(entry.evidence, loops[entry.id])
+  }
+
+  claim every entry in result { hides_no_result(entry) and follows_evidence(program, entry) }
   claim every i in 1..result.size { may_precede(result[i - 1], result[i]) }
 
   var ranking = List<Assessment>()
   for id, evidence in loops { ranking.push(assess(program, LoopId(id), evidence)) }
-  ranking.sort_by(entry => (not entry.verdict.is_safe, -entry.evidence.saved_steps))
+  ranking.sort_by(entry => (not entry.verdict.is_safe, -entry.evidence.saved_steps, entry.id))
   ranking
 }
 
-spec fn may_precede(first: Assessment, second: Assessment) -> Bool {
-  if first.verdict.is_safe == second.verdict.is_safe {
-    first.evidence.saved_steps >= second.evidence.saved_steps
-  } else {
-    first.verdict.is_safe
-  }
-}
-
 fn assess(program: Program, id: LoopId, evidence: Evidence) -> Assessment {
-  // In a safe loop, whatever a pass was seen to take from another is listed as a sum or a counter.
-  claim if result.verdict.is_safe {
-    every variable, usage in evidence.usages {
-      if usage.has(:flow) or usage.has(:sum) {
-        result.findings.any(
-          found => found.variable == variable and found.role is :counter | :sum | :sum_and_scratch
-        )
-      }
-    }
-  }
-
-  claim if result.verdict is :independent {
-    every _, usage in evidence.usages { not usage.is_shared() }
-  }
-
-  claim if result.verdict.is_safe { evidence.has_repeated }
-  claim (result.verdict is :blocked) == result.findings.any(found => found.role is :obstacle(_))
+  claim result.id == id and identical(result.evidence, evidence)
+  claim hides_no_result(result)
+  claim follows_evidence(program, result)
 
   var findings = List<Finding>()
   for variable, usage in evidence.usages {
@@ -87,13 +74,7 @@ fn verdict_on(written: Loop, findings: [Finding], has_repeated: Bool) -> Verdict
 // If a variable has several kinds of obstacle, this gives the one that's hardest to remove.
 fn role_of(variable: Variable, usage: Usage, is_even_counter: Bool) -> Role {
   require usage.is_shared()
-  claim if result is :obstacle(kind) { usage.has(kind) }
-  claim (result is :counter) == is_even_counter
-  claim if result is :sum | :scratch | :sum_and_scratch {
-    not usage.has(:flow) and not usage.has(:anti)
-  }
-
-  claim if result is :sum | :sum_and_scratch { usage.plain_use is none }
+  claim fits_role(result, variable, usage, is_even_counter)
 
   if is_even_counter { return :counter }
   if usage.has(:flow) { return :obstacle(:flow) }

@@ -1,0 +1,76 @@
+// What's proved of every entry in a ranking. None of this runs.
+part of verdict
+
+// In a safe loop, whatever a pass was seen to take from another is listed as a sum or a counter.
+spec fn hides_no_result(entry: Assessment) -> Bool {
+  every variable, usage in entry.evidence.usages {
+    if entry.verdict.is_safe and (usage.has(:flow) or usage.has(:sum)) {
+      entry.findings.any(
+        found => found.variable == variable and found.role is :counter | :sum | :sum_and_scratch
+      )
+    }
+  }
+}
+
+spec fn follows_evidence(program: Program, entry: Assessment) -> Bool {
+  lists_all_that_is_shared(entry)
+    and entry.findings.all(found => was_seen(program, entry.evidence, found))
+    and program.loops.get(entry.id) is some(written)
+    and fits_verdict(entry, written)
+}
+
+spec fn lists_all_that_is_shared(entry: Assessment) -> Bool {
+  every variable, usage in entry.evidence.usages {
+    if usage.is_shared() { entry.findings.any(found => found.variable == variable) }
+  }
+}
+
+spec fn was_seen(program: Program, evidence: Evidence, found: Finding) -> Bool {
+  evidence.usages.get(found.variable) is some(usage)
+    and identical(found.usage, usage)
+    and usage.is_shared()
+    and program.variables.get(found.variable) is some(variable)
+    and fits_role(found.role, variable, usage, evidence.even_counters.has(found.variable))
+}
+
+spec fn fits_role(role: Role, variable: Variable, usage: Usage, is_even_counter: Bool) -> Bool {
+  if is_even_counter { return role is :counter }
+  is_harmless = not usage.has(:flow)
+    and not usage.has(:anti)
+    and (not usage.has(:sum) or usage.plain_use is none)
+    and (not usage.has(:output) or can_be_copied(variable, usage))
+
+  match role {
+    :counter => false
+    :sum => is_harmless and usage.has(:sum) and not usage.has(:output)
+    :scratch => is_harmless and usage.has(:output) and not usage.has(:sum)
+    :sum_and_scratch => is_harmless and usage.has(:sum) and usage.has(:output)
+    :obstacle(kind) => not is_harmless and usage.has(kind)
+  }
+}
+
+spec fn can_be_copied(variable: Variable, usage: Usage) -> Bool {
+  variable.extents.is_empty() or (usage.is_read_within and not usage.is_read_after)
+}
+
+spec fn fits_verdict(entry: Assessment, written: Loop) -> Bool {
+  has_obstacle = entry.findings.any(found => found.role is :obstacle(_))
+  shares_nothing = every _, usage in entry.evidence.usages { not usage.is_shared() }
+  needs_no_change = shares_nothing and written.exit_at is none and not written.prints
+  match entry.verdict {
+    :blocked => has_obstacle
+    :no_evidence => not has_obstacle and not entry.evidence.has_repeated
+    :independent => not has_obstacle and entry.evidence.has_repeated and needs_no_change
+    :safe_with_changes => not has_obstacle and entry.evidence.has_repeated and not needs_no_change
+  }
+}
+
+spec fn may_precede(first: Assessment, second: Assessment) -> Bool {
+  if first.verdict.is_safe != second.verdict.is_safe {
+    first.verdict.is_safe
+  } else if first.evidence.saved_steps != second.evidence.saved_steps {
+    first.evidence.saved_steps > second.evidence.saved_steps
+  } else {
+    first.id <= second.id
+  }
+}
