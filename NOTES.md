@@ -33,6 +33,8 @@
   as one pass more than the loop made.
 - A count that only some passes step is listed as a sum if no pass reads it, and is an obstacle if
   one does. So is a variable whose step isn't a constant.
+- The pass that leaves a loop may step a counter less often than the others do. If it steps it more
+  often, it isn't a counter.
 - `a[f(i)] = a[f(i)] + 1` isn't a sum if `f` is the model's own function, but `a[f(i)] += 1` is. Nor
   is `s = s + f()`, if `f` can write `s`.
 - `s += f()` and its like read `s` after the call.

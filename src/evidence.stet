@@ -70,5 +70,6 @@ pub data Evidence {
   usages: Map<VariableId, Usage> = Map(),
 
   // The loop's counters that all the finished passes of a run stepped equally often, in every run.
+  // A pass that left the loop stepped them no more often than that.
   even_counters: List<VariableId> = [],
 }

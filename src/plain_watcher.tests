@@ -109,8 +109,8 @@ fn plain_use(touch: Touch, history: [Touch]) -> SiteId? {
 
 fn Run.steps_evenly(self, address: Address) -> Bool {
   steps = @touches.filter(touch => touch.adds() and touch.cell.0 == address)
-  counts = List.filled_by(@pass - 1, i => steps.count(step => step.access.pass == i + 1))
-  counts.min() == counts.max()
+  counts = List.filled_by(@pass, i => steps.count(step => step.access.pass == i + 1))
+  counts[..@pass - 1].all(count => count == counts.max())
 }
 
 fn split_into_runs(events: [Event]) -> List<Run> {

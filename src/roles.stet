@@ -1,9 +1,6 @@
 // Gathers what tells sums, counters and scratch from other variables that passes share.
 part of watcher
 
-// Follows how often each pass of a run steps a counter.
-type Tally { variable: VariableId, additions_before: Int, per_pass: Int? = none }
-
 // A list of loops that are open at once, outermost first, as a link to the same list without its
 // last loop. Each is stored once, so that a cell can name the loops around its last write.
 type Context { outer: ContextId, id: LoopId, depth: Size }
@@ -12,22 +9,14 @@ type ContextId = u32
 const outside_all_loops: ContextId = 0
 
 fn Watcher.start_tallies(self, id: LoopId) -> List<Tally> {
-  @loops[id].even_counters.map(variable => Tally {
-    variable,
-    additions_before: @additions[variable],
-  })
+  @loops[id].even_counters.map(variable => Tally(variable, @additions[variable]))
 }
 
-inline fn Watcher.check_tallies(edit self) {
-  edit run = @runs[@runs.size - 1]
-  for edit tally in run.tallies {
-    additions = @additions[tally.variable]
-    in_this_pass = additions - replace(edit tally.additions_before, additions)
-    if tally.per_pass is some(usual) and usual != in_this_pass {
-      @loops[run.id].even_counters.retain(variable => variable != tally.variable)
+fn Watcher.drop_uneven_counters(edit self, ended: Run) {
+  for tally in ended.tallies {
+    if not tally.ends_evenly(@additions[tally.variable]) {
+      @loops[ended.id].even_counters.retain(variable => variable != tally.variable)
     }
-
-    tally.per_pass = in_this_pass
   }
 }
 

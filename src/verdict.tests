@@ -48,6 +48,18 @@ test "a counter can be read only if every pass steps it equally" {
   expect body("a[i] = k if i != {each(0, 4, 8)} \{ k += 1 }") == "blocked, k obstacle(flow)"
 }
 
+test "the pass that leaves a loop may step a counter less often than the others, but not more" {
+  expect body(`a[i] = k if i == 8 { break } k += 1`) == "safe with changes, k counter"
+  expect body(`a[i] = k k += 1 if i == 8 { break }`) == "safe with changes, k counter"
+  expect body(`if i == 8 { k += 1 break } a[i] = k`) == "blocked, k obstacle(anti)"
+  expect body(`a[i] = k k += 1 if i == 8 { k += 1 break }`) == "blocked, k obstacle(flow)"
+  expect body(`k += 1 if i == 8 { k += 1 break }`) == "safe with changes, k sum"
+  expect judged(`fn f() { for i in 0..9 { if i == 8 { k += 1 return } a[i] = k } } f()`)
+    == "blocked, k obstacle(anti)"
+  expect judged(`fn more() { if t == 9 { k += 1 } return t < 9 } while more() { a[t] = k t += 1 }`)
+    == "blocked, t counter, k obstacle(anti)"
+}
+
 test "scratch is written before it's read" {
   expect body(`t = a[i] b[i] = t * t`) == "safe with changes, t scratch"
   expect body(`t = 0 for j in 0..3 { t += a[j] } b[i] = t`) == "safe with changes, t scratch"

@@ -8,6 +8,7 @@ import ./machine { Observer }
 import ./nest { Nest }
 import ./pass_log { PassLog }
 import ./stamp { Stamp, Tick, is_addition, pack, site_of, tick_of, untouched }
+import ./tally { Tally }
 
 type Run {
   id: LoopId,
@@ -37,7 +38,7 @@ pub type Watcher {
   usages: List<Usage> = [],
   usage_slots: Map<(LoopId, VariableId), Size> = Map(),
   sites: List<SiteCache>,
-  additions: List<Int>,  // How many times each variable has been added to.
+  additions: List<Size>,  // How many times each variable has been added to.
   context: ContextId = outside_all_loops,
   contexts: List<Context> = [Context { outer: outside_all_loops, id: 0, depth: 0 }],
   context_ids: Map<(ContextId, LoopId), ContextId> = Map(),
@@ -82,13 +83,14 @@ pub Watcher is Observer {
     run.passes.record(start, @nest.now)
     run.longest_pass = max(run.longest_pass, steps - run.steps_at_pass)
     run.steps_at_pass = steps
-    @check_tallies()
+    for edit tally in run.tallies { tally.next_pass(@additions[tally.variable]) }
   }
 
   fn leave_loop(edit self, is_early: Bool, steps: Int) {
     @nest.leave()
     @context = @contexts[@context].outer
     run = @runs.pop() else panic("a loop is entered before it's left")
+    @drop_uneven_counters(run)
     last_pass = steps - run.steps_at_pass
     work = steps - run.steps_at_entry
 
