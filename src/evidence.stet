@@ -31,6 +31,9 @@ pub fn Dependency.distance(self) -> Int { @later.pass - @earlier.pass }
 // `nearest` is the first of those with the shortest distance.
 pub data Sightings { count: Int = 0, nearest: Dependency? = none }
 
+// Places in a loop at which a value crossed the edge of a run. Each is the first of its kind.
+pub data Crossings { plain: SiteId? = none, addition: SiteId? = none }
+
 // How the passes of one loop shared one variable.
 pub data Usage {
   flow: Sightings = Sightings {},
@@ -41,10 +44,18 @@ pub data Usage {
   // A load or a store of a cell that the same run also adds to.
   plain_use: SiteId? = none,
 
-  // Of the cells that several passes wrote: did the run read one before it was rewritten, and was
-  // the value that a run left in one read afterward?
+  // Did a run read a cell that several passes wrote, before it was rewritten?
   is_read_within: Bool = false,
-  is_read_after: Bool = false,
+
+  // The writes, to any of its cells, whose values were read after the run.
+  results: Crossings = Crossings {},
+}
+
+pub fn Usage.result_site(self) -> SiteId? { @apart_from_sums(@results) }
+
+// A sum's totals are put together outside the passes, so they don't need a pass's copy.
+fn Usage.apart_from_sums(self, crossings: Crossings) -> SiteId? {
+  if @has(:sum) { crossings.plain } else { crossings.plain else crossings.addition }
 }
 
 pub inline fn Usage.sightings(self, kind: DependencyKind) -> edit Sightings {

@@ -65,6 +65,20 @@ test "each kind of finding is explained" with scenarios {
   })
 }
 
+test "an array whose results a copy would lose is an obstacle" with scenarios {
+  with_model(`var c[9] for i in 1..9 { c[0] = 35 c[i] = c[0] * i } print c[5]`, () => {
+    stdout = run_command("model").stdout
+    expect stdout.contains("blocked by c") and stdout.contains("(i = 2) writes c[0] at 1:26")
+    expect stdout.contains("it isn't scratch: what the loop writes at 1:36 is read afterward")
+  })
+}
+
+test "a last value is kept even if it comes from a run that wrote it just once" with scenarios {
+  with_model(`var t fn f(n) { for i in 0..9 { if i < n { t = i } } } f(9) f(1) print t`, () => {
+    expect run_command("model").stdout.contains("and keep the last one written")
+  })
+}
+
 test "every report says how far its evidence goes" with scenarios {
   with_model(each("", `while 1 {}`, sweep), () => {
     expect run_command("model --max-steps 50").stdout

@@ -1,19 +1,20 @@
 // The slow and obvious way to gather evidence. It has no stamps and no nesting levels: it takes one
 // run of one loop at a time, and searches the whole list of its accesses.
-import ./code { Address, LoopId, Program, SiteId }
-import ./evidence { Access, AccessKind, Dependency, DependencyKind, Evidence, Usage }
+import ./code { Address, LoopId, Program, SiteId, VariableId }
+import ./evidence { Access, AccessKind, Crossings, Dependency, DependencyKind, Evidence, Usage }
 import ./tracing { Event }
 
 // A cell is an address, and the number of times that its variable had been declared.
-type Touch { cell: (Address, Int), access: Access }
+// `time` is the access's position in the trace.
+type Touch { cell: (Address, Int), access: Access, time: Size }
 
 type Run {
   id: LoopId,
   first_index: Int?,
   pass: Int = 1,
   is_open: Bool = true,
+  end: Size = 0,  // When it was left.
   touches: List<Touch> = [],
-  next_touches: Map<(Address, Int), AccessKind> = Map(),  // Each cell's first after the run.
 }
 
 fn Touch.reads(self) -> Bool { @access.kind is not :store }
@@ -22,7 +23,8 @@ fn Touch.adds(self) -> Bool { @access.kind is :accumulate }
 
 pub fn plain_evidence(program: Program, events: [Event]) -> List<Evidence> {
   var loops = program.loops.map(written => Evidence { even_counters: written.counters })
-  for run in split_into_runs(events) {
+  runs = split_into_runs(events)
+  for run in runs {
     edit seen = loops[run.id]
     seen.runs += 1
     if run.pass > 2 { seen.has_repeated = true }
@@ -37,12 +39,7 @@ pub fn plain_evidence(program: Program, events: [Event]) -> List<Evidence> {
 
       for (kind, source) in sources(touch, history) {
         edit usage = seen.usages.get_or_insert(variable, Usage {})
-        if kind is :output {
-          if history.any(other => other.reads()) { usage.is_read_within = true }
-          if run.next_touches.get(touch.cell) is some(:load | :accumulate) {
-            usage.is_read_after = true
-          }
-        }
+        if kind is :output and history.any(other => other.reads()) { usage.is_read_within = true }
 
         edit sightings = usage.sightings(kind)
         sightings.count += 1
@@ -62,7 +59,42 @@ pub fn plain_evidence(program: Program, events: [Event]) -> List<Evidence> {
     }
   }
 
+  for id, edit seen in loops {
+    results = runs.filter(run => run.id == id).flat_map(run => run.results(events))
+    writes = results.sorted_by(((read_at, _)) => read_at).map(((_, write)) => write)
+    for variable, edit usage in seen.usages { usage.results = first_of(writes, program, variable) }
+  }
+
   loops
+}
+
+fn first_of(touches: [Touch], program: Program, variable: VariableId) -> Crossings {
+  own = touches.filter(touch => program.sites[touch.access.site].variable == variable)
+  Crossings {
+    plain: own.first_where(touch => not touch.adds())?.access.site,
+    addition: own.first_where(touch => touch.adds())?.access.site,
+  }
+}
+
+// Returns each write whose value is read after the run, and when it first is.
+fn Run.results(self, events: [Event]) -> List<(Size, Touch)> {
+  @touches
+    .filter(touch => touch.writes())
+    .filter_map(write => { (try first_read_after(@end, write, events), write) })
+}
+
+fn first_read_after(end: Size, write: Touch, events: [Event]) -> Size? {
+  for time in write.time + 1..events.size {
+    match events[time] {
+      :load(address, _) | :accumulate(address, _) if address == write.cell.0 and time > end =>
+        return time
+      :store(address, _) | :accumulate(address, _) if address == write.cell.0 => return none
+      :declare(base, size) if base <= write.cell.0 < base + size => return none
+      else => {}
+    }
+  }
+
+  none
 }
 
 // Returns the accesses of earlier passes that this one depends on, from its cell's history in a
@@ -115,23 +147,24 @@ fn Run.steps_evenly(self, address: Address) -> Bool {
 
 fn split_into_runs(events: [Event]) -> List<Run> {
   var runs = List<Run>(), declarations = Map<Address, Int>()
-  for event in events {
+  for time, event in events {
     match event {
       :enter_loop(id, first_index) => runs.push(Run { id, first_index })
       :next_pass => runs[innermost(runs)].pass += 1
-      :leave_loop(_) => runs[innermost(runs)].is_open = false
+      :leave_loop(_) => {
+        edit run = runs[innermost(runs)]
+        run.is_open = false
+        run.end = time
+      }
       :declare(base, size) => for address in base..base + size { declarations.increment(address) }
       :load(address, site) | :store(address, site) | :accumulate(address, site) => {
         cell = (address, declarations[address])
         for edit run in runs {
-          if not run.is_open and not run.next_touches.has(cell) {
-            run.next_touches[cell] = kind_of(event)
-          }
-
           if run.is_open {
             run.touches.push(Touch {
               cell,
               access: Access { kind: kind_of(event), site, pass: run.pass },
+              time,
             })
           }
         }

@@ -1,7 +1,7 @@
 // Words the ranking for an engineer: a table of all the loops, and then what was found in each.
 import scan { LineIndex }
 import unicode
-import ./code { Address, Program, Variable }
+import ./code { Address, Program, SiteId, Variable }
 import ./evidence { Access, Dependency, DependencyKind }
 import ./gain { Cores, speedup }
 import ./machine { Outcome }
@@ -95,7 +95,7 @@ fn Report.finding(self, found: Finding, index: Text?) -> List<Text> {
   name = variable.name
   target = if variable.extents.is_empty() { "it" } else { "the cells they share" }
   sum = "sum {name}: passes only add to {target}; keep a total on each core"
-  last = if found.usage.is_read_after { ", and keep the last one written" } else { "" }
+  last = if found.usage.result_site() is not none { ", and keep the last one written" } else { "" }
   scratch = "scratch {name}: passes write {target} before any read; give each a copy{last}"
   match found.role {
     :counter => [
@@ -128,11 +128,21 @@ fn Report.obstacle(self, found: Finding, kind: DependencyKind, index: Text?) -> 
     "  distance {distance}, in run {nearest.run.with_commas()}; the nearest of {count} seen",
   ]
 
+  if @remark(found, kind) is some(remark) { lines.push("  " + remark) }
+  lines
+}
+
+// Says what keeps additions from being a sum, or writes from being scratch.
+fn Report.remark(self, found: Finding, kind: DependencyKind) -> Text? {
   if kind is :sum and found.usage.plain_use is some(site) {
-    lines.push("  the loop also reads or sets it at {@position(@program.sites[site].at)}")
+    return "the loop also reads or sets it at {@site_position(site)}"
   }
 
-  lines
+  if kind is :output and found.usage.result_site() is some(site) {
+    return "it isn't scratch: what the loop writes at {@site_position(site)} is read afterward"
+  }
+
+  none
 }
 
 fn Report.citation(self, dependency: Dependency, access: Access, index: Text?) -> Text {
@@ -156,6 +166,8 @@ fn cell_name(variable: Variable, address: Address) -> Text {
 
   "{variable.name}[{indexes.reversed().join(", ")}]"
 }
+
+fn Report.site_position(self, site: SiteId) -> Text { @position(@program.sites[site].at) }
 
 fn Report.position(self, at: Size) -> Text {
   position = @lines.position(at)

@@ -1,12 +1,5 @@
-// Gathers what tells sums, counters and scratch from other variables that passes share.
+// Gathers what tells sums and counters from other variables that passes share.
 part of watcher
-
-// A list of loops that are open at once, outermost first, as a link to the same list without its
-// last loop. Each is stored once, so that a cell can name the loops around its last write.
-type Context { outer: ContextId, id: LoopId, depth: Size }
-type ContextId = u32
-
-const outside_all_loops: ContextId = 0
 
 fn Watcher.start_tallies(self, id: LoopId) -> List<Tally> {
   @loops[id].even_counters.map(variable => Tally(variable, @additions[variable]))
@@ -36,30 +29,4 @@ fn Watcher.note_plain_use(edit self, depth: Size, site: SiteId, plain: Stamp) {
     slot = @usage_slot(@runs[level].id, site)
     if @usages[slot].plain_use is none { @usages[slot].plain_use = site_of(plain) }
   }
-}
-
-// Call this on a read of a cell that was rewritten by runs that have ended, at `depth` or deeper.
-fn Watcher.note_read_after(edit self, depth: Size, address: Address, site: SiteId) {
-  cell = @cells[address]
-  var context = @contexts[cell.context]
-  while context.depth > depth {
-    if cell.rewritten & only(context.depth - 1) != 0 {
-      slot = @usage_slot(context.id, site)
-      @usages[slot].is_read_after = true
-    }
-
-    context = @contexts[context.outer]
-  }
-
-  @cells[address].rewritten &= outermost(depth)
-}
-
-// Returns the context that the present one becomes when this loop is entered.
-fn Watcher.inner_context(edit self, id: LoopId) -> ContextId {
-  inner = @context_ids.get_or_insert((@context, id), ContextId(@contexts.size))
-  if inner == @contexts.size {
-    @contexts.push(Context { outer: @context, id, depth: @contexts[@context].depth + 1 })
-  }
-
-  inner
 }

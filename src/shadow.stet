@@ -14,8 +14,7 @@ type Cell {
   last_write: Stamp = untouched,
   last_read: Stamp = untouched,
   kept: Levels = 0,  // The levels that have a kept read, though its run may have ended since.
-  rewritten: Levels = 0,  // The levels around the last write whose runs have an output dependency.
-  context: ContextId = outside_all_loops,  // The loops at those levels.
+  context: ContextId = outside_all_loops,  // The loops around the last write.
 }
 
 inline fn Watcher.note_read(edit self, address: Address, access: Stamp) {
@@ -34,10 +33,7 @@ inline fn Watcher.note_read(edit self, address: Address, access: Stamp) {
     @keep_read(level, address)
   }
 
-  if cell.rewritten & ~outermost(written_depth) != 0 {
-    @note_read_after(written_depth, address, site_of(access))
-  }
-
+  @check_result(cell, written_depth)
   @check_plain_use(cell.last_write, access)
   if is_addition(access) { @check_plain_use(cell.last_read, access) }
   @cells[address].last_read = access
@@ -58,7 +54,6 @@ inline fn Watcher.note_write(edit self, address: Address, access: Stamp) {
   }
 
   each_level(@cells[address].kept, level => @check_overwrite(level, address, access))
-  @cells[address].rewritten &= outermost(written_depth)
   if not is_addition(access) {
     @check_plain_use(cell.last_write, access)
     @check_rewrite(address, access, read_depth)
@@ -72,7 +67,6 @@ inline fn Watcher.check_rewrite(edit self, address: Address, access: Stamp, read
   last_write = @cells[address].last_write
   level = @nest.carrier(tick_of(last_write)) else return
   @charge(level, :output, address, last_write, access)
-  @cells[address].rewritten |= only(level)
   if level < read_depth {
     slot = @usage_slot(@runs[level].id, site_of(access))
     @usages[slot].is_read_within = true
@@ -111,7 +105,6 @@ inline fn Watcher.is_in_earlier_pass(self, access: Stamp, level: Size) -> Bool {
 }
 
 inline fn only(level: Size) -> Levels { u32(1) << level }
-inline fn outermost(count: Size) -> Levels { u32((1 << count) - 1) }
 
 inline fn each_level(levels: Levels, visit: fn(Size)) {
   var remaining = levels

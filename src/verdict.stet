@@ -2,7 +2,7 @@
 part verdict_rules
 
 import ./code { Loop, LoopId, Program, Variable, VariableId }
-import ./evidence { DependencyKind, Evidence, Usage }
+import ./evidence { Crossings, DependencyKind, Evidence, Usage }
 
 pub table Verdict   | words: Str          | is_safe: Bool {
   independent       | "independent"       | true
@@ -83,7 +83,7 @@ fn role_of(variable: Variable, usage: Usage, is_even_counter: Bool) -> Role {
   if not usage.has(:output) { return :sum }
 
   // It's easy to keep a scalar's last value, but not to find the last writer of each of many cells.
-  is_result = usage.is_read_after or not usage.is_read_within
+  is_result = usage.result_site() is not none or not usage.is_read_within
   if is_result and not variable.extents.is_empty() { return :obstacle(:output) }
   if usage.has(:sum) { :sum_and_scratch } else { :scratch }
 }

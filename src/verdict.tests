@@ -75,6 +75,22 @@ test "an array that holds the loop's results isn't scratch" {
     == "blocked, a obstacle(output)"
 }
 
+test "nor is one with a result in a cell that only one pass wrote" {
+  filling = `for i in 1..9 { a[0] = 35 a[i] = a[0] * i } `
+  expect judged(filling + each(`print a[5]`, `a[5] += 1`, `for j in 1..9 { s += a[j] }`))
+    == "blocked, a obstacle(output)"
+  expect judged(`for i in 1..9 { a[0] = 35 a[i] = 0 a[i] += a[0] } print a[5]`)
+    == "blocked, a obstacle(output)"
+  expect judged(filling + each("", "print a[20]", "a[5] = 0 print a[5]"))
+    == "safe with changes, a scratch"
+}
+
+test "a total may be read afterward, but not the scratch beside it" {
+  adding = `for i in 0..9 { a[0] = i a[1] += a[0] } `
+  expect judged(adding + "print a[1]") == "safe with changes, a sum_and_scratch"
+  expect judged(adding + "print a[0]") == "blocked, a obstacle(output)"
+}
+
 test "a loop that prints, or that a pass can end, needs changes" {
   expect body(each(`print a[i]`, `if a[i] { break }`)) == "safe with changes"
   expect judged(`fn f() { print 1 } for i in 0..9 { f() }`) == "safe with changes"
@@ -103,6 +119,10 @@ test "safe loops are ranked by gain, and then the rest" {
   expect scouted.ranking.map(entry => entry.id) == [2, 0, 3, 1]
 }
 
+fn keeps_last(found: Finding) -> Bool {
+  found.role is :scratch | :sum_and_scratch and found.usage.result_site() is not none
+}
+
 // This asks what the user relies on, without any notion of a dependency.
 test "a safe loop with only sums and scratch gives the same results backward" (batch: u32) {
   set_time_limit(120s)
@@ -112,9 +132,7 @@ test "a safe loop with only sums and scratch gives the same results backward" (b
     for entry in forward.ranking {
       written = forward.program.loops[entry.id]
       if not entry.verdict.is_safe or written.exit_at is not none { continue }
-      if entry.findings.any(found => found.role is :counter or found.usage.is_read_after) {
-        continue
-      }
+      if entry.findings.any(found => found.role is :counter or keeps_last(found)) { continue }
 
       header = source[written.at..].lines()[0]
       end = header.cut_text("..").1?.first_bytes(1) else panic("a `for` has a range")

@@ -50,7 +50,11 @@ spec fn fits_role(role: Role, variable: Variable, usage: Usage, is_even_counter:
 }
 
 spec fn can_be_copied(variable: Variable, usage: Usage) -> Bool {
-  variable.extents.is_empty() or (usage.is_read_within and not usage.is_read_after)
+  variable.extents.is_empty() or (usage.is_read_within and only_sums_cross(usage, usage.results))
+}
+
+spec fn only_sums_cross(usage: Usage, crossings: Crossings) -> Bool {
+  crossings.plain is none and (crossings.addition is none or usage.has(:sum))
 }
 
 spec fn fits_verdict(entry: Assessment, written: Loop) -> Bool {

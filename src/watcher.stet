@@ -1,8 +1,8 @@
 // Follows a run of the machine, and gathers the evidence on every loop at once.
-part roles, shadow
+part crossings, roles, shadow
 
 import ./code { Address, LoopId, Program, SiteId, VariableId, max_loop_depth }
-import ./evidence { Access, AccessKind, Dependency, DependencyKind, Evidence, Usage }
+import ./evidence { Access, AccessKind, Crossings, Dependency, DependencyKind, Evidence, Usage }
 import ./gain { Cores, spread_steps }
 import ./machine { Observer }
 import ./nest { Nest }
@@ -26,6 +26,7 @@ type SiteCache {
   id: LoopId? = none,
   slot: Size = 0,
   mixed_run: Tick = 0,  // Every open run that had begun by then has a plain use of the variable.
+  result_of: InnerLoops = InnerLoops {},  // These loops have already noted what it writes.
 }
 
 pub type Watcher {
@@ -37,6 +38,7 @@ pub type Watcher {
   loops: List<Evidence>,
   usages: List<Usage> = [],
   usage_slots: Map<(LoopId, VariableId), Size> = Map(),
+  crossings: Map<(LoopId, VariableId), Crossings> = Map(),
   sites: List<SiteCache>,
   additions: List<Size>,  // How many times each variable has been added to.
   context: ContextId = outside_all_loops,
@@ -57,7 +59,13 @@ pub fn Watcher.new(program: Program, cores: Cores) -> Watcher {
 // Returns the evidence on each of the program's loops.
 pub fn Watcher.evidence(self) -> List<Evidence> {
   var loops = @loops
-  for (id, variable), slot in @usage_slots { loops[id].usages[variable] = @usages[slot] }
+  for (id, variable), slot in @usage_slots {
+    loops[id].usages[variable] = Usage {
+      ..@usages[slot],
+      results: @crossings.get((id, variable)) else Crossings {},
+    }
+  }
+
   loops
 }
 
