@@ -7,6 +7,9 @@
   counters, so these are obstacles, though they could be spread in the same way.
 - **Is a `break` an obstacle?** Taken as no, since an obstacle has to cite two accesses. A loop whose
   end isn't known when it starts is at best "safe with changes", and the report says why.
+- **Is an array scratch if only some of its cells are?** Taken as no, since the advice is to give each
+  pass its own. If other cells bring values into the loop or take results out, it's an obstacle, though
+  splitting the array would remove it. Cells that are sums don't count.
 
 ## Rules that must always hold
 1. A loop is never called safe if one pass reads another's result, apart from the sums and counters
@@ -35,6 +38,7 @@
   one does. So is a variable whose step isn't a constant.
 - The pass that leaves a loop may step a counter less often than the others do. If it steps it more
   often, it isn't a counter.
+- A variable isn't scratch if any run of the loop reads its value from before that run.
 - `a[f(i)] = a[f(i)] + 1` isn't a sum if `f` is the model's own function, but `a[f(i)] += 1` is. Nor
   is `s = s + f()`, if `f` can write `s`.
 - `s += f()` and its like read `s` after the call.

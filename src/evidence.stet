@@ -47,10 +47,14 @@ pub data Usage {
   // Did a run read a cell that several passes wrote, before it was rewritten?
   is_read_within: Bool = false,
 
+  // The reads, of any of its cells, of values from before the run.
+  inputs: Crossings = Crossings {},
+
   // The writes, to any of its cells, whose values were read after the run.
   results: Crossings = Crossings {},
 }
 
+pub fn Usage.input_site(self) -> SiteId? { @apart_from_sums(@inputs) }
 pub fn Usage.result_site(self) -> SiteId? { @apart_from_sums(@results) }
 
 // A sum's totals are put together outside the passes, so they don't need a pass's copy.

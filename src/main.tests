@@ -50,6 +50,7 @@ test "a whole report" with scenarios {
 table Wording | body: Str            | line: Str {
   anti        | `a[i] = a[i + 3]`    | "reads a[3] at 2:8\n     pass 4 (i = 3) writes a[3] at 2:1\n     distance 3 passes"
   output      | `a[0] = i`           | "obstacle a: passes write the same cell"
+  input       | `a[0] = a[9]`        | "it isn't scratch: a pass uses a value from before the loop at 2:8"
   seen_sum    | `s += i a[i] = s`    | "the loop also reads or sets it at 2:15"
   counter     | `s += 1 a[s] = i`    | "counter s: it moves equally"
   scratch     | `s = i a[i] = s`     | "give each a copy, and keep the last one written"

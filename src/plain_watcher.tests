@@ -60,9 +60,14 @@ pub fn plain_evidence(program: Program, events: [Event]) -> List<Evidence> {
   }
 
   for id, edit seen in loops {
-    results = runs.filter(run => run.id == id).flat_map(run => run.results(events))
+    own_runs = runs.filter(run => run.id == id)
+    reads = own_runs.flat_map(run => run.inputs())
+    results = own_runs.flat_map(run => run.results(events))
     writes = results.sorted_by(((read_at, _)) => read_at).map(((_, write)) => write)
-    for variable, edit usage in seen.usages { usage.results = first_of(writes, program, variable) }
+    for variable, edit usage in seen.usages {
+      usage.inputs = first_of(reads, program, variable)
+      usage.results = first_of(writes, program, variable)
+    }
   }
 
   loops
@@ -74,6 +79,14 @@ fn first_of(touches: [Touch], program: Program, variable: VariableId) -> Crossin
     plain: own.first_where(touch => not touch.adds())?.access.site,
     addition: own.first_where(touch => touch.adds())?.access.site,
   }
+}
+
+// Returns the reads of cells that the run hadn't yet written.
+fn Run.inputs(self) -> List<Touch> {
+  writes = @touches.filter(touch => touch.writes())
+  @touches.filter(touch => {
+    touch.reads() and not writes.any(write => write.cell == touch.cell and write.time < touch.time)
+  })
 }
 
 // Returns each write whose value is read after the run, and when it first is.

@@ -142,6 +142,10 @@ fn Report.remark(self, found: Finding, kind: DependencyKind) -> Text? {
     return "it isn't scratch: what the loop writes at {@site_position(site)} is read afterward"
   }
 
+  if kind is :output and found.usage.input_site() is some(site) {
+    return "it isn't scratch: a pass uses a value from before the loop at {@site_position(site)}"
+  }
+
   none
 }
 

@@ -33,7 +33,7 @@ inline fn Watcher.note_read(edit self, address: Address, access: Stamp) {
     @keep_read(level, address)
   }
 
-  @check_result(cell, written_depth)
+  @check_crossings(cell, access, written_depth)
   @check_plain_use(cell.last_write, access)
   if is_addition(access) { @check_plain_use(cell.last_read, access) }
   @cells[address].last_read = access

@@ -81,6 +81,7 @@ fn role_of(variable: Variable, usage: Usage, is_even_counter: Bool) -> Role {
   if usage.has(:sum) and usage.plain_use is not none { return :obstacle(:sum) }
   if usage.has(:anti) { return :obstacle(:anti) }
   if not usage.has(:output) { return :sum }
+  if usage.input_site() is not none { return :obstacle(:output) }
 
   // It's easy to keep a scalar's last value, but not to find the last writer of each of many cells.
   is_result = usage.result_site() is not none or not usage.is_read_within

@@ -69,6 +69,14 @@ test "scratch is written before it's read" {
   expect body(`if i != 0 { t = a[i] } b[i] = t`) == "blocked, t obstacle(anti)"
 }
 
+test "scratch holds no input, in any cell or any run" {
+  expect body("a[20] = i {each("b[i] = a[20] * a[i]", "b[i] = a[20] * a[0]", "a[i] += a[20]")}")
+    == "blocked, a obstacle(output)"
+  setting = `fn f(sets) { for i in 0..9 { if sets { t = i } b[i] = t } } `
+  expect judged(setting + each("f(0) f(1)", "f(1) f(0)")) == "blocked, t obstacle(output)"
+  expect judged(setting + "f(1) f(1)") == "safe with changes, t scratch"
+}
+
 test "an array that holds the loop's results isn't scratch" {
   expect body(`a[i % 3] = i`) == "blocked, a obstacle(output)"
   expect judged(`for i in 0..9 { a[i % 3] = i b[i] = a[i % 3] } print a[0]`)

@@ -50,7 +50,8 @@ spec fn fits_role(role: Role, variable: Variable, usage: Usage, is_even_counter:
 }
 
 spec fn can_be_copied(variable: Variable, usage: Usage) -> Bool {
-  variable.extents.is_empty() or (usage.is_read_within and only_sums_cross(usage, usage.results))
+  is_workspace = usage.is_read_within and only_sums_cross(usage, usage.results)
+  only_sums_cross(usage, usage.inputs) and (variable.extents.is_empty() or is_workspace)
 }
 
 spec fn only_sums_cross(usage: Usage, crossings: Crossings) -> Bool {

@@ -26,7 +26,8 @@ type SiteCache {
   id: LoopId? = none,
   slot: Size = 0,
   mixed_run: Tick = 0,  // Every open run that had begun by then has a plain use of the variable.
-  result_of: InnerLoops = InnerLoops {},  // These loops have already noted what it writes.
+  input_of: Noted = Noted {},
+  result_of: Noted = Noted {},
 }
 
 pub type Watcher {
@@ -38,7 +39,7 @@ pub type Watcher {
   loops: List<Evidence>,
   usages: List<Usage> = [],
   usage_slots: Map<(LoopId, VariableId), Size> = Map(),
-  crossings: Map<(LoopId, VariableId), Crossings> = Map(),
+  crossings: Map<(LoopId, VariableId, Direction), Crossings> = Map(),
   sites: List<SiteCache>,
   additions: List<Size>,  // How many times each variable has been added to.
   context: ContextId = outside_all_loops,
@@ -62,7 +63,8 @@ pub fn Watcher.evidence(self) -> List<Evidence> {
   for (id, variable), slot in @usage_slots {
     loops[id].usages[variable] = Usage {
       ..@usages[slot],
-      results: @crossings.get((id, variable)) else Crossings {},
+      inputs: @crossings.get((id, variable, :input)) else Crossings {},
+      results: @crossings.get((id, variable, :result)) else Crossings {},
     }
   }
 
