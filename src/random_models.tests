@@ -1,18 +1,53 @@
 // Writes small models for tests. They use few cells, so that passes often meet, and they never use
-// a bad index.
+// a bad index. Their values are small whole numbers, so a sum is the same in any order.
 import random { Rng }
 
-type Author { rng: Rng, indexes: List<Text> = [], names: Int = 0, is_in_function: Bool = true }
+type Form =
+  | set
+  | add
+  | nearly_add
+  | scale
+  | step
+  | step_and_read
+  | read
+  | set_and_read
+  | fill
+  | own_variable
+  | call
+  | exit
+  | print
+
+type Author {
+  rng: Rng,
+  forms: List<Form>,
+  indexes: List<Text> = [],
+  names: Int = 0,
+  writing: Routine = :g,
+}
+
+// `g` returns a value, and `f` doesn't. Each part of a model can call those before it.
+type Routine = g | f | top_level
+
+const declarations = "var x = 1 var y = 2 var a[4] = 3 var b[4] = 4 var m[2, 3] = 5"
+const array_cells = "a[0], a[1], a[2], a[3], b[0], b[1], b[2], b[3]"
+const table_cells = "m[0, 0], m[0, 1], m[0, 2], m[1, 0], m[1, 1], m[1, 2]"
 
 // A loop begins as in `for i7 in 0..3 { let j7 = i7`, so that a test can reverse its passes.
 // The model ends by printing some of its variables.
 pub fn random_model(seed: Int) -> Text {
-  var author = Author { rng: random.new(seed) }
-  function = author.block(2)
-  author.is_in_function = false
+  // A model that has every form seldom has a safe loop, so most have just a few.
+  var rng = random.new(seed)
+  count = if rng.chance(0.25) { Form.all.size } else { 2 + rng.below(3) }
+  forms = rng.sample(Form.all, count)
+
+  var author = Author { rng, forms }
+  g = "fn g(p) \{\n{author.statement(1)}\nreturn {author.value()} }"
+  author.writing = :f
+  f = "fn f(p) \{\n{author.block(2)}}"
+  author.writing = :top_level
   body = author.for_loop(3) + author.block(2)
-  results = author.pick(["0", "x, a[0]", "x, y, a[0], a[1], a[2], a[3], b[0], b[1], b[2], b[3]"])
-  "var x = 1 var y = 2 var a[4] = 3 var b[4] = 4\nfn f(p) \{\n{function}}\n{body}print {results}"
+  results = author.pick(["0", "x, a[0]", "y, a[2], b[3]", "x, y, {array_cells}, {table_cells}"])
+  "{declarations}\n{g}\n{f}\n{body}print {results}"
 }
 
 fn Author.pick(edit self, choices: List<Text>) -> Text { choices[@rng.below(choices.size)] }
@@ -25,27 +60,91 @@ fn Author.block(edit self, depth: Int) -> Text {
 
 fn Author.statement(edit self, depth: Int) -> Text {
   match @rng.below(if depth == 0 { 11 } else { 20 }) {
-    0..=3 => "{@cell()} = ({@value()} * 3 + {@index()}) % 101"
-    4 | 5 => "{@cell()} += {@value()} % 7"
-    6 | 7 => "{@cell()} += 1"
-    8 => "let {@new_name()} = {@cell()}"
-    9 => if @is_in_function { "" } else { "f({@index()})" }
-    10 => {
-      if @indexes.is_empty() or @rng.chance(0.5) { return "" }
-      "if {@index()} == 2 \{ {if @is_in_function { "return" } else { "break" }} }"
-    }
-    11 | 12 => "if {@index()} % 3 == {@rng.below(3)} \{\n{@block(depth - 1)}}"
+    0..=8 => @simple_statement()
+    9 | 10 => "if {@condition()} \{ {@simple_statement()} }"
+    11 => "if {@condition()} \{\n{@block(depth - 1)}}"
+    12 => "if {@condition()} \{\n{@block(depth - 1)}} else \{ {@simple_statement()} }"
     13 => {
       count = @new_name()
-      "var {count} while {count} < 3 \{\n{@block(depth - 1)}{count} += 1 }"
+      also = if @rng.chance(0.7) { "" } else { "{@value()} % 5 and " }
+      "var {count} while {also}{count} < 3 \{\n{@block(depth - 1)}{count} += 1 }"
     }
     else => @for_loop(depth)
   }
 }
 
+fn Author.simple_statement(edit self) -> Text {
+  cell = @cell()
+  scalar = @pick(["x", "y"])
+  term = "{@value()} % 7"
+  form = @forms[@rng.below(@forms.size)]
+  match form {
+    :set => "{cell} = ({@value()} * 3 + {@index()}) % 101"
+    :add => @addition(cell, term)
+    :nearly_add => @pick([
+      "{cell} = {term} - {cell}",
+      "{cell} = {@cell()} + {term}",
+      "{cell} = {cell} % 5 + {term}",
+      "{cell} = {cell} + {cell} % 7",
+      "{cell} = {cell} * -1",
+    ])
+    :scale => @pick(["{cell} *= {@value()} % 3 - 1", "{cell} *= -1", "{cell} /= -1"])
+    :step => @step(cell)
+    :step_and_read => @pick(["{@step(scalar)} {@read(scalar)}", "{@read(scalar)} {@step(scalar)}"])
+    :read => @read(cell)
+    :set_and_read => "{cell} = {@index()} {@read(cell)}"
+    :fill => {
+      array = @pick(["a", "b"])
+      "{array}[0] = {@index()} {array}[1 + {@offset(3)}] {@pick(["=", "+="])} {array}[0]"
+    }
+    :own_variable => {
+      name = @new_name()
+      "var {name} = {@index()} {@step(name)} {@read(name)}"
+    }
+    :call => if @writing is :top_level { "f({@index()})" } else { "" }
+    :exit => @exit(scalar)
+    :print => "print {@value()}"
+  }
+}
+
+fn Author.addition(edit self, cell: Str, term: Str) -> Text {
+  @pick([
+    "{cell} += {term}",
+    "{cell} += {term}",
+    "{cell} -= {term}",
+    "{cell} = {cell} + {term}",
+    "{cell} = {cell} - {term} + 1",
+    "{cell} = {term} + {cell}",
+  ])
+}
+
+fn Author.step(edit self, cell: Str) -> Text {
+  amount = @pick(["1", "1", "1", "2"])
+  @addition(cell, amount)
+}
+
+fn Author.read(edit self, cell: Str) -> Text { "let {@new_name()} = {cell}" }
+
+// The pass that leaves may step a counter on its way out.
+fn Author.exit(edit self, counter: Str) -> Text {
+  if @indexes.is_empty() { return "" }
+  leave = @pick([
+    "break",
+    match @writing {
+      :g => "return 1"
+      :f => "return"
+      :top_level => "break"
+    },
+  ])
+  last_step = if @rng.chance(0.3) { @step(counter) } else { "" }
+  "if {@index()} == 2 \{ {last_step} {leave} }"
+}
+
 fn Author.for_loop(edit self, depth: Int) -> Text {
   @names += 1
-  header = "for i{@names} in 0..{@rng.below(5)} \{ let j{@names} = i{@names}\n"
+  first = @pick(["0", "0", "1", "-2", "7", @index()])
+  end = if @rng.chance(0.15) { "{@index()} % 5" } else { "{first} + {@rng.below(5)}" }
+  header = "for i{@names} in {first}..{end} \{ let j{@names} = i{@names}\n"
   @indexes.push("j{@names}")
   body = @block(depth - 1)
   _ = @indexes.pop()
@@ -57,16 +156,36 @@ fn Author.new_name(edit self) -> Text {
   "n{@names}"
 }
 
+fn Author.condition(edit self) -> Text {
+  plain = "{@index()} % 3 == {@rng.below(3)}"
+  if @rng.chance(0.8) { plain } else { "{plain} {@pick(["and", "or not"])} {@value()} % 2" }
+}
+
 fn Author.value(edit self) -> Text {
-  if @rng.chance(0.5) { @cell() } else { @index() }
+  match @rng.below(10) {
+    0 if @writing is not :g => "g({@value()} % 4)"
+    0..=4 => @cell()
+    else => @index()
+  }
 }
 
 fn Author.cell(edit self) -> Text {
-  offset = "({@index()} + {@rng.below(3)}) % 4"
-  @pick(["x", "y", "a[{offset}]", "a[{offset}]", "b[{offset}]"])
+  match @rng.below(6) {
+    0 => "x"
+    1 => "y"
+    2 | 3 => "a[{@offset(4)}]"
+    4 => "b[{@offset(4)}]"
+    else => "m[{@offset(2)}, {@offset(3)}]"
+  }
+}
+
+// An offset may be read from memory, or come from a call.
+fn Author.offset(edit self, extent: Int) -> Text {
+  base = if @rng.chance(0.2) { @value() } else { @index() }
+  "({base} + {@rng.below(3)}) % {extent}"
 }
 
 fn Author.index(edit self) -> Text {
-  other = if @is_in_function { "p" } else { "1" }
+  other = if @writing is :top_level { "1" } else { "p" }
   @pick(@indexes + @indexes + [other])
 }

@@ -127,6 +127,19 @@ test "safe loops are ranked by gain, and then the rest" {
   expect scouted.ranking.map(entry => entry.id) == [2, 0, 3, 1]
 }
 
+// The drawn tests would pass without this, and show nothing.
+test "the random models have every kind of finding" {
+  var seen = Set<(Role, Bool)>()
+  for seed in 0..500 {
+    for entry in scout(random_model(seed)).ranking {
+      for found in entry.findings { seen.add((found.role, entry.verdict.is_safe)) }
+    }
+  }
+
+  for role in [Role.counter, :sum, :scratch, :sum_and_scratch] { expect seen.has((role, true)) }
+  for kind in DependencyKind.all { expect seen.has((:obstacle(kind), false)) }
+}
+
 fn keeps_last(found: Finding) -> Bool {
   found.role is :scratch | :sum_and_scratch and found.usage.result_site() is not none
 }
@@ -139,14 +152,13 @@ test "a safe loop with only sums and scratch gives the same results backward" (b
     forward = scout(source)
     for entry in forward.ranking {
       written = forward.program.loops[entry.id]
-      if not entry.verdict.is_safe or written.exit_at is not none { continue }
+      if not entry.verdict.is_safe or written.exit_at is not none or written.prints { continue }
       if entry.findings.any(found => found.role is :counter or keeps_last(found)) { continue }
 
       header = source[written.at..].lines()[0]
-      end = header.cut_text("..").1?.first_bytes(1) else panic("a `for` has a range")
-      expect scout(
-        source.replace(header + "\n", header.replace("= ", "= {end} - 1 - ") + "\n")
-      ).output == forward.output
+      range = header.cut_text(" in ").1?.cut('{').0 else panic("a `for` has a range")
+      reversed = header.replace("= ", "= {range.replace("..", " + ")} - 1 - ")
+      expect scout(source.replace(header + "\n", reversed + "\n")).output == forward.output
     }
   }
 }
