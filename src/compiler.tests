@@ -1,4 +1,6 @@
+import ./interpreter { interpret }
 import ./machine
+import ./random_models { random_model }
 import ./tracing { Trace }
 
 // Returns what a model prints, with `;` between the lines, or else what's wrong with it.
@@ -126,6 +128,16 @@ test "recognizing a sum doesn't change its value" {
   expect output(preamble + "s = s + 1e17 - 1e17 print s") == "0"
   expect output(preamble + "s = s + bump() print s") == "6"
   expect output(preamble + "a[2] = 7 a[k] = bump() + a[k] print a[1]") == "8"
+}
+
+test "a compiled model prints what its source means" (batch: u32) {
+  set_time_limit(120s)
+  for i in 0..10 {
+    source = random_model(10 * Int(batch) + i)
+    var observer = Trace {}, lines = List<Text>()
+    _ = machine.run(compile(source), edit observer, 10_000_000, line => lines.push(line))
+    expect lines == interpret(source).printed
+  }
 }
 
 fn counters_of(body: Str) -> List<Text> {
