@@ -1,5 +1,9 @@
 // These tests run the real main on a simulated machine.
 import server/scenarios { CommandResult, run_command }
+import ./audit { audit }
+import ./interpreter { interpret }
+import ./printed_report { Entry, read_report }
+import ./random_models { random_model }
 
 fn with_model(source: Str, scene: fn()) {
   scenarios.run(main, autostart: false, files: [("model", source)], scene)
@@ -135,5 +139,26 @@ test "a damaged model gives a report or a complaint" (at: u16, from: u16, cut: u
   with_model(damaged, () => {
     ran = run_command("model --max-steps 500")
     expect ran.exit_code == if ran.stdout.contains("This evidence") { 0 } else { 1 }
+  })
+}
+
+// Scouts a batch of random models, and passes on each one's source and printed report.
+fn with_random_reports(batch: u32, options: Str, check: fn(Str, [Entry])) {
+  with_model("", () => {
+    for i in 0..10 {
+      source = random_model(10 * Int(batch) + i)
+      scenarios.write_file("model", source)
+      check(source, read_report(source, run_command("model {options}").stdout))
+    }
+  })
+}
+
+test "a report lists just what passes share, and cites what really happened" (batch: u32)
+    with scenarios {
+  set_time_limit(120s)
+  with_random_reports(batch, "", (source, entries) => {
+    runs = interpret(source).runs
+    expect entries.size == source.count("for ") + source.count("while ")
+    for entry in entries { audit(source, entry, runs.filter(run => run.at == entry.at)) }
   })
 }

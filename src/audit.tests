@@ -1,0 +1,88 @@
+// Holds what a report says about a loop up against what the plain interpreter saw of its runs.
+import ./interpreter { Cell, Run, Touch }
+import ./printed_report { Entry, Item, after, between, number, offset_of }
+
+pub fn audit(source: Str, entry: Entry, runs: [Run]) {
+  expect entry.runs == runs.size
+  expect entry.passes == runs.sum(run => run.passes - Int(not run.is_cut_short))
+  if entry.verdict != "blocked" { expect entry.is_safe() == runs.any(run => run.passes > 2) }
+
+  // A loop with no evidence gets no advice.
+  shared: List<Text> = if entry.verdict == "no evidence" { [] } else { runs.flat_map(shared_names) }
+  expect Set.of(entry.items.map(item => item.name)) == Set.of(shared)
+  for item in entry.items {
+    if item.role == "obstacle" { audit_obstacle(source, entry, item, runs) }
+  }
+}
+
+// Returns each cell's touches, in order.
+pub fn histories(run: Run) -> Map<Cell, List<Touch>> { run.touches.group_by(touch => touch.cell) }
+
+// A variable is shared if two passes touch one of its cells, and either of them writes it.
+fn shared_names(run: Run) -> List<Text> {
+  histories(run).filter_map((cell, history) => {
+    is_shared =
+      history.any(touch => touch.writes) and history.any(touch => touch.pass != history[0].pass)
+    if is_shared { cell.name } else { none }
+  })
+}
+
+type Citation { pass: Int, verb: Text, indexes: List<Int>, at: Size }
+
+fn audit_obstacle(source: Str, entry: Entry, item: Item, runs: [Run]) {
+  summary = item.details[2]
+  run = runs[number(between(summary, "in run ", ";")) - 1]
+  earlier = read_citation(source, entry, run, item.name, item.details[0])
+  later = read_citation(source, entry, run, item.name, item.details[1])
+  expect 0 < later.pass - earlier.pass == number(between(summary, "distance ", " pass"))
+  expect can_explain(item.words, earlier.verb, later.verb)
+  expect histories(run).any((cell, history) => {
+    cell.name == item.name and earlier.is_in(history) and later.is_in(history)
+  })
+
+  // A closing remark has to point at a use of the same variable, in this loop.
+  for remark in item.details[3..] {
+    at = offset_of(source, between(remark, " at ", " "))
+    expect runs.any(
+      one => one.touches.any(touch => touch.at == at and touch.cell.name == item.name)
+    )
+  }
+}
+
+// Reads a line such as `pass 2 (i = 3) reads a[2, 0] at 5:21`, and checks the index's value.
+fn read_citation(source: Str, entry: Entry, run: Run, name: Str, line: Str) -> Citation {
+  pass = number(between(line, "pass ", " "))
+  var opening = "pass {pass} "
+  if run.first_index is some(first) {
+    index = between(source[entry.at..], "for ", " ")
+    expect entry.index == index
+    opening.add("({index} = {first + pass - 1}) ")
+  }
+
+  expect line.starts_with(opening)
+  verb = between(line, opening, if line.has('[') { " {name}[" } else { " {name} at " })
+  indexes: List<Int> = if line.has('[') {
+    between(line, "[", "]").split_text(", ").map(number)
+  } else {
+    []
+  }
+
+  Citation { pass, verb, indexes, at: offset_of(source, after(line, " at ")) }
+}
+
+fn Citation.is_in(self, history: [Touch]) -> Bool {
+  own = history.filter(touch => touch.pass == @pass and touch.cell.indexes == @indexes)
+  last = own.find_last_where(touch => touch.at == @at and touch.writes == (@verb != "reads"))
+  last is some(i) and (@verb != "adds to" or own[..i].any(touch => not touch.writes))
+}
+
+// An addition both reads and writes.
+table can_explain(words: Str, earlier: Str, later: Str) -> Bool {
+  "a pass reads what an earlier pass wrote" | "writes" or "adds to" | "reads"                       => true
+  "a pass reads what an earlier pass wrote" | "writes"              | "adds to"                     => true
+  "passes add to it in turn, and it's more than a sum" | "adds to"  | "adds to"                     => true
+  "a pass overwrites what an earlier pass read" | "reads"           | "writes" or "adds to"         => true
+  "a pass overwrites what an earlier pass read" | "adds to"         | "writes"                      => true
+  "passes write the same cell, so their order decides its value" | "writes" or "adds to" | "writes" => true
+  _                                         | _                     | _                             => false
+}
