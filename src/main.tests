@@ -2,6 +2,7 @@
 import server/scenarios { CommandResult, run_command }
 import ./audit { audit }
 import ./interpreter { interpret }
+import ./plain_gain { plain_estimates }
 import ./printed_report { Entry, read_report }
 import ./random_models { random_model }
 
@@ -160,5 +161,29 @@ test "a report lists just what passes share, and cites what really happened" (ba
     runs = interpret(source).runs
     expect entries.size == source.count("for ") + source.count("while ")
     for entry in entries { audit(source, entry, runs.filter(run => run.at == entry.at)) }
+  })
+}
+
+type FewCores = Int where 1 <= it <= 6
+
+test "a report's gains and ranks are those of the best schedule" (
+  batch: u32,
+  cores: FewCores,
+  stop: u8?,
+) with scenarios {
+  set_time_limit(120s)
+  max_steps = if stop is some(steps) { Int(steps) + 1 } else { most_steps }
+  with_random_reports(batch, "--cores {cores} --max-steps {max_steps}", (source, entries) => {
+    estimates = plain_estimates(source, cores, max_steps) catch _ { panic("a random model failed") }
+    for entry in entries {
+      estimate = estimates[entry.at]
+      gain = "{estimate.gain.to_fixed(2)}x"
+      expect entry.gain == if entry.is_safe() { gain } else { "({gain})" }
+      expect entry.work == "{estimate.share.to_fixed(1)}%"
+      expect 1.0 <= estimate.gain <= F64(cores)
+    }
+
+    expect entries
+      == entries.sorted_by(entry => (not entry.is_safe(), -estimates[entry.at].gain, entry.at))
   })
 }
