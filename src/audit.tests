@@ -13,18 +13,55 @@ pub fn audit(source: Str, entry: Entry, runs: [Run]) {
   for item in entry.items {
     if item.role == "obstacle" { audit_obstacle(source, entry, item, runs) }
   }
+
+  for run in runs {
+    for cell, history in histories(run) { audit_roles(entry, run, cell.name, history) }
+  }
 }
 
 // Returns each cell's touches, in order.
 pub fn histories(run: Run) -> Map<Cell, List<Touch>> { run.touches.group_by(touch => touch.cell) }
 
-// A variable is shared if two passes touch one of its cells, and either of them writes it.
 fn shared_names(run: Run) -> List<Text> {
-  histories(run).filter_map((cell, history) => {
-    is_shared =
-      history.any(touch => touch.writes) and history.any(touch => touch.pass != history[0].pass)
-    if is_shared { cell.name } else { none }
-  })
+  histories(run).filter_map((cell, history) => if is_shared(history) { cell.name } else { none })
+}
+
+// A cell is shared if two passes touch it, and either of them writes it.
+pub fn is_shared(history: [Touch]) -> Bool {
+  history.any(touch => touch.writes) and history.any(touch => touch.pass != history[0].pass)
+}
+
+fn audit_roles(entry: Entry, run: Run, name: Str, history: [Touch]) {
+  if entry.lists("counter", name) { expect follows_pass_number(history, run.passes) }
+  match (entry.lists("sum", name), entry.lists("scratch", name)) {
+    (true, true) => expect is_only_updated(history) or is_written_first(history)
+    (true, false) => expect is_only_updated(history) or not is_shared(history)
+    (false, true) => expect is_written_first(history)
+    (false, false) => {}
+  }
+}
+
+// This goes by the values that the cell held. The last pass may stop short of a whole stride.
+fn follows_pass_number(history: [Touch], passes: Int) -> Bool {
+  moves = List.filled_by(passes, i => value_before(history, i + 2) - value_before(history, i + 1))
+  stride = moves[0]
+  not history[0].writes
+    and moves[..passes - 1].all(move => move == stride)
+    and min(stride, 0.0) <= moves[passes - 1] <= max(stride, 0.0)
+}
+
+// The history has to begin with a read.
+pub fn value_before(history: [Touch], pass: Int) -> F64 {
+  history.last_where(touch => touch.pass < pass)?.value else history[0].value
+}
+
+// An update is a read and then a write, so any other read is a pass looking at the value.
+fn is_only_updated(history: [Touch]) -> Bool {
+  history.chunks(2).all(pair => pair is [first, second] and not first.writes and second.writes)
+}
+
+fn is_written_first(history: [Touch]) -> Bool {
+  history.chunks_by(touch => touch.pass).all(pass => pass[0].writes)
 }
 
 type Citation { pass: Int, verb: Text, indexes: List<Int>, at: Size }

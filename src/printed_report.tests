@@ -19,8 +19,12 @@ pub data Entry {
 
 pub fn Entry.is_safe(self) -> Bool { @verdict == "independent" or @verdict == "safe with changes" }
 
-pub fn Entry.names(self, role: Str) -> List<Text> {
+fn Entry.names(self, role: Str) -> List<Text> {
   @items.filter(item => item.role == role).map(item => item.name)
+}
+
+pub fn Entry.lists(self, role: Str, name: Str) -> Bool {
+  @items.any(item => item.role == role and item.name == name)
 }
 
 // This also checks that the report gives its scope, and that the table and the paragraphs agree.
