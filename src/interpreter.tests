@@ -3,6 +3,8 @@
 // `s += 1` is a read and a write like any others.
 import ./arithmetic { Binary, Unary, whole }
 import ./parser
+import ./printed_report { Entry }
+import ./spreading { run_as_advised }
 import ./syntax { Call, Expression, Name, Reference, Statement }
 
 // `born` is the number of declarations that had run before this cell's.
@@ -31,17 +33,23 @@ pub type Interpreter {
   names: Map<Text, Meaning> = Map(),
   functions: Map<Text, Frozen<Function>> = Map(),
   open_runs: List<Size> = [],
-  pub readonly declarations: Int = 0,
+  advice: Entry? = none,
+  declarations: Int = 0,
   pub readonly runs: List<Run> = [],
   pub readonly printed: List<Text> = [],
+  pub seen: List<F64> = [],  // Every value that was printed, or named by a `let`.
   pub memory: Map<Cell, F64> = Map(),
 }
 
-// The model has to be free of mistakes.
-pub fn interpret(source: Str) -> Interpreter {
-  var interpreter = Interpreter {}
+// The model has to be free of mistakes. With a report's entry, that loop is run as it advises.
+pub fn interpret(source: Str, advice: Entry? = none) -> Interpreter {
+  var interpreter = Interpreter { advice }
   _ = interpreter.block(parser.parse(source))
   interpreter
+}
+
+pub fn Interpreter.without_history(self) -> Interpreter {
+  Interpreter { names: @names, functions: @functions, declarations: @declarations, memory: @memory }
 }
 
 // No name hides another, so a block's names needn't be forgotten.
@@ -58,7 +66,7 @@ fn Interpreter.statement(edit self, statement: Statement) -> Flow {
   at = statement.at
   match statement.action {
     :constant(name, formula) | :value(name, formula) => {
-      value = @value(formula)
+      value = @look_at(formula)
       @names[name.text] = :value(value)
     }
     :variable(name, sizes, initial) => {
@@ -99,7 +107,7 @@ fn Interpreter.statement(edit self, statement: Statement) -> Flow {
     :print(items) => {
       words: List<Text> = items.map(item => match item {
         :label(label) => label
-        :value(formula) => "{@value(formula)}"
+        :value(formula) => "{@look_at(formula)}"
       })
 
       @printed.push(words.join(" "))
@@ -110,7 +118,12 @@ fn Interpreter.statement(edit self, statement: Statement) -> Flow {
 }
 
 fn Interpreter.run_loop(edit self, written: Loop) -> Flow {
-  ending = @run_in_order(written)
+  ending = if @advice is some(advice) and advice.at == written.at {
+    run_as_advised(edit self, written, advice)
+  } else {
+    @run_in_order(written)
+  }
+
   if ending is :leave_function(_) { ending } else { :onward }
 }
 
@@ -162,6 +175,12 @@ fn Interpreter.value(edit self, formula: Expression) -> F64 {
     :all_of(parts) => F64(Int(parts.all(condition => @holds(condition))))
     :any_of(parts) => F64(Int(parts.any(condition => @holds(condition))))
   }
+}
+
+fn Interpreter.look_at(edit self, formula: Expression) -> F64 {
+  value = @value(formula)
+  @seen.push(value)
+  value
 }
 
 fn Interpreter.holds(edit self, condition: Expression) -> Bool { @value(condition) != 0.0 }

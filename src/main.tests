@@ -164,6 +164,17 @@ test "a report lists just what passes share, and cites what really happened" (ba
   })
 }
 
+test "a safe loop that's changed as advised gives the same results backward" (batch: u32)
+    with scenarios {
+  set_time_limit(120s)
+  with_random_reports(batch, "", (source, entries) => {
+    in_order = interpret(source).seen
+    for entry in entries {
+      if entry.is_safe() { expect interpret(source, entry).seen == in_order }
+    }
+  })
+}
+
 type FewCores = Int where 1 <= it <= 6
 
 test "a report's gains and ranks are those of the best schedule" (
