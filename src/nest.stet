@@ -15,17 +15,27 @@ pub type Nest { pub readonly now: Tick, pub readonly levels: List<Level> }
 pub fn Nest.new() -> Nest { Nest { now: 0, levels: [] } }
 
 pub fn Nest.enter(edit self) {
+  claim @now == old @now + 1
+  claim @levels == old @levels + [Level { run_start: @now, pass_start: @now }]
+
   @now += 1
   @levels.push(Level { run_start: @now, pass_start: @now })
 }
 
-// Returns when the pass that has just ended began.
-pub inline fn Nest.next_pass(edit self) -> Tick {
+pub inline fn Nest.next_pass(edit self) {
+  claim @now == old @now + 1
+  claim @levels.size == old @levels.size
+  claim every k, level in old @levels {
+    @levels[k] == if k == @levels.size - 1 { Level { ..level, pass_start: @now } } else { level }
+  }
+
   @now += 1
-  replace(edit @levels[@levels.size - 1].pass_start, @now)
+  @levels[@levels.size - 1].pass_start = @now
 }
 
 pub fn Nest.leave(edit self) {
+  claim @now == old @now and @levels == (old @levels)[..old @levels.size - 1]
+
   _ = @levels.pop() else panic("a loop is entered before it's left")
 }
 
@@ -63,7 +73,7 @@ test "the charge moves outward as loops end" {
   nest.enter()
   tick = nest.now
   expect nest.carrier(tick) is none
-  _ = nest.next_pass()
+  nest.next_pass()
   expect nest.carrier(tick) == 1
 
   // A second run of the inner loop, in the same outer pass, is just what comes next.
@@ -71,7 +81,7 @@ test "the charge moves outward as loops end" {
   nest.enter()
   expect nest.carrier(tick) is none
   nest.leave()
-  _ = nest.next_pass()
+  nest.next_pass()
   nest.enter()
   expect nest.carrier(tick) == 0 and nest.carrier(0) is none
 }

@@ -77,7 +77,7 @@ pub Watcher is Observer {
     @runs.push(Run {
       id,
       first_index,
-      passes: PassLog(),
+      passes: PassLog(@nest.now),
       tallies: @start_tallies(id),
       steps_at_entry: steps,
       steps_at_pass: steps,
@@ -88,9 +88,9 @@ pub Watcher is Observer {
   }
 
   fn next_pass(edit self, steps: Int) {
-    start = @nest.next_pass()
+    @nest.next_pass()
     edit run = @runs[@runs.size - 1]
-    run.passes.record(start, @nest.now)
+    run.passes.next_pass(@nest.now)
     run.longest_pass = max(run.longest_pass, steps - run.steps_at_pass)
     run.steps_at_pass = steps
     for edit tally in run.tallies { tally.next_pass(@additions[tally.variable]) }
