@@ -12,6 +12,11 @@ pub fn spread_steps(steps: Size, longest_pass: Size, cores: Cores) -> Size {
   max(longest_pass, steps.ceil_div(cores))
 }
 
+// In the time that's left, the cores could still do all of the steps between them.
+pub spec fn could_save(cores: Int, steps: Int, saved_steps: Int) -> Bool {
+  0 <= saved_steps <= steps and (steps - saved_steps) * cores >= steps
+}
+
 // How many times faster the whole model would be with that many fewer steps.
 pub fn speedup(total_steps: Int, saved_steps: Int) -> F64 {
   require 0 <= saved_steps < total_steps

@@ -3,7 +3,7 @@ part crossings, roles, shadow
 
 import ./code { Address, LoopId, Program, SiteId, VariableId, max_loop_depth }
 import ./evidence { Access, AccessKind, Crossings, Dependency, DependencyKind, Evidence, Usage }
-import ./gain { Cores, spread_steps }
+import ./gain { Cores, could_save, spread_steps }
 import ./machine { Observer }
 import ./nest { Nest }
 import ./pass_log { PassLog }
@@ -31,7 +31,7 @@ type SiteCache {
 }
 
 pub type Watcher {
-  cores: Cores,
+  pub readonly cores: Cores,
   nest: Nest = Nest(),
   runs: List<Run> = [],  // One for each level of the nest.
   cells: List<Cell>,
@@ -46,8 +46,11 @@ pub type Watcher {
   contexts: List<Context> = [Context { outer: outside_all_loops, id: 0, depth: 0 }],
   context_ids: Map<(ContextId, LoopId), ContextId> = Map(),
 }
+  claim every seen in @loops { could_save(@cores, seen.steps, seen.saved_steps) }
 
 pub fn Watcher.new(program: Program, cores: Cores) -> Watcher {
+  claim result.cores == cores
+
   Watcher {
     cores,
     cells: List.filled(program.memory_size, Cell {}),
@@ -59,6 +62,8 @@ pub fn Watcher.new(program: Program, cores: Cores) -> Watcher {
 
 // Returns the evidence on each of the program's loops.
 pub fn Watcher.evidence(self) -> List<Evidence> {
+  claim every seen in result { could_save(@cores, seen.steps, seen.saved_steps) }
+
   var loops = @loops
   for (id, variable), slot in @usage_slots {
     loops[id].usages[variable] = Usage {
