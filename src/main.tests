@@ -79,6 +79,14 @@ test "an array whose results a copy would lose is an obstacle" with scenarios {
   })
 }
 
+test "an array's totals are left out of the advice to copy it" with scenarios {
+  with_model(`var c[2] for i in 0..9 { c[0] = i c[1] += c[0] } print c[1]`, () => {
+    stdout = run_command("model").stdout
+    expect stdout.contains("sum c: passes only add to some of its cells;")
+    expect stdout.contains("scratch c: passes write the other cells they use before any read;")
+  })
+}
+
 test "a last value is kept even if it comes from a run that wrote it just once" with scenarios {
   with_model(`var t fn f(n) { for i in 0..9 { if i < n { t = i } } } f(9) f(1) print t`, () => {
     expect run_command("model").stdout.contains("and keep the last one written")

@@ -5,7 +5,7 @@ import ./code { Address, Program, SiteId, Variable }
 import ./evidence { Access, Dependency, DependencyKind }
 import ./gain { Cores, speedup }
 import ./machine { Outcome }
-import ./verdict { Assessment, Finding }
+import ./verdict { Assessment, Finding, Role }
 
 pub data Report {
   program: Program,
@@ -93,10 +93,10 @@ fn Report.details(self, rank: Int, entry: Assessment) -> Text {
 fn Report.finding(self, found: Finding, index: Text?) -> List<Text> {
   variable = @program.variables[found.variable]
   name = variable.name
-  target = if variable.extents.is_empty() { "it" } else { "the cells they share" }
-  sum = "sum {name}: passes only add to {target}; keep a total on each core"
+  (totals, copies) = targets(variable, found.role)
+  sum = "sum {name}: passes only add to {totals}; keep a total on each core"
   last = if found.usage.result_site() is not none { ", and keep the last one written" } else { "" }
-  scratch = "scratch {name}: passes write {target} before any read; give each a copy{last}"
+  scratch = "scratch {name}: passes write {copies} before any read; give each a copy{last}"
   match found.role {
     :counter => [
       "counter {name}: it moves equally in every pass; work it out from the pass's number",
@@ -106,6 +106,13 @@ fn Report.finding(self, found: Finding, index: Text?) -> List<Text> {
     :sum_and_scratch => [sum, scratch]
     :obstacle(kind) => @obstacle(found, kind, index)
   }
+}
+
+// Words the part of a variable that's a sum, and the part that's scratch.
+fn targets(variable: Variable, role: Role) -> (Text, Text) {
+  if variable.extents.is_empty() { return ("it", "it") }
+  if role is :sum_and_scratch { return ("some of its cells", "the other cells they use") }
+  ("the cells they share", "the cells they share")
 }
 
 table explanation(kind: DependencyKind) -> Str {
