@@ -118,9 +118,11 @@ fn Author.addition(edit self, cell: Str, term: Str) -> Text {
   ])
 }
 
+// Passes that take different branches step it equally often, though perhaps not equally far.
 fn Author.step(edit self, cell: Str) -> Text {
   amount = @pick(["1", "1", "1", "2"])
-  @addition(cell, amount)
+  step = @addition(cell, amount)
+  if @rng.chance(0.9) { step } else { "if {@condition()} \{ {step} } else \{ {cell} += 1 }" }
 }
 
 fn Author.read(edit self, cell: Str) -> Text { "let {@new_name()} = {cell}" }

@@ -51,7 +51,10 @@ fn make_plan(run: Run, advice: Entry) -> Plan {
       plan.totals.push(cell)
     } else if scratch is some(item) {
       plan.scratch.push(cell)
-      if item.words.ends_with("keep the last one written") { plan.last_values.push(cell) }
+      if item.words.ends_with("keep the last one written") {
+        expect cell.indexes.is_empty()
+        plan.last_values.push(cell)
+      }
     }
   }
 
