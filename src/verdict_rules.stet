@@ -1,10 +1,15 @@
 // What's proved of every entry in a ranking. None of this runs.
 part of verdict
 
-// In a safe loop, whatever a pass was seen to take from another is listed as a sum or a counter.
+// In a safe loop, whatever a pass was seen to take from another is listed as a sum or a counter,
+// and so is whatever it overwrote too early. This shares no helper with the code that judges.
 spec fn hides_no_result(entry: Assessment) -> Bool {
-  every variable, usage in entry.evidence.usages {
-    if entry.verdict.is_safe and (usage.has(:flow) or usage.has(:sum)) {
+  is_safe = entry.verdict is :independent | :safe_with_changes
+  entry.verdict.is_safe == is_safe and every variable, usage in entry.evidence.usages {
+    is_ordered = usage.flow.nearest is not none
+      or usage.sum.nearest is not none
+      or usage.anti.nearest is not none
+    if is_safe and is_ordered {
       entry.findings.any(
         found => found.variable == variable and found.role is :counter | :sum | :sum_and_scratch
       )
