@@ -19,7 +19,8 @@
 3. A dependency is charged to the one loop in which its accesses fall in different passes of the
    same run, and never to a loop inside or around that one.
 4. What's listed as a sum, a counter or scratch really is one: no pass looks at a sum, a counter's
-   value follows from the pass's number, and a pass writes scratch before it reads it.
+   value follows from the pass's number, and a pass writes scratch before it reads it. No value that
+   a loop leaves in scratch is read afterward, unless it's a scalar and the report says to keep it.
 5. Loops are ranked by possible gain, and no gain is more than the cores could give.
 6. Every report says that its evidence covers only this run, and a loop that never made two passes
    is never called safe.
