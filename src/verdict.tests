@@ -41,6 +41,13 @@ test "a total that a pass looks at or resets isn't a sum" {
   expect body(`if i == 0 { s = 0 } s += a[i]`) == "blocked, s obstacle(sum)"
 }
 
+test "nor is a scalar that another run of the loop looks at or sets" {
+  other_use = each(`b[i] = s`, `s = i b[i] = s`, `if i == 3 { s = 0 }`)
+  two_uses = "fn f(adds) \{ for i in 0..9 \{ if adds \{ s += i } else \{ {other_use} } } } "
+  expect judged(two_uses + each("f(0) f(1)", "f(1) f(0)")) == "blocked, s obstacle(sum)"
+  expect judged(two_uses + "f(1) b[0] = s s = 0 f(1)") == "safe with changes, s sum"
+}
+
 test "a counter can be read only if every pass steps it equally" {
   expect body(`a[k] = 1 k += 2`) == "safe with changes, k counter"
   expect body(`for j in 0..3 { a[k] = 1 k += 1 }`) == "safe with changes, k counter"
