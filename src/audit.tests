@@ -15,7 +15,7 @@ pub fn audit(source: Str, entry: Entry, runs: [Run]) {
   }
 
   for run in runs {
-    for cell, history in histories(run) { audit_roles(entry, run, cell.name, history) }
+    for cell, history in histories(run) { audit_roles(entry, run, cell, history) }
   }
 }
 
@@ -31,8 +31,16 @@ pub fn is_shared(history: [Touch]) -> Bool {
   history.any(touch => touch.writes) and history.any(touch => touch.pass != history[0].pass)
 }
 
-fn audit_roles(entry: Entry, run: Run, name: Str, history: [Touch]) {
+fn audit_roles(entry: Entry, run: Run, cell: Cell, history: [Touch]) {
+  name = cell.name
   if entry.lists("counter", name) { expect follows_pass_number(history, run.passes) }
+
+  // What's said of a scalar goes for every run, even one whose passes don't share it.
+  if cell.indexes.is_empty() {
+    expect entry.items.count(item => item.name == name) <= 1
+    if entry.lists("sum", name) { expect is_only_updated(history) }
+  }
+
   match (entry.lists("sum", name), entry.lists("scratch", name)) {
     (true, true) => expect is_only_updated(history) or is_written_first(history)
     (true, false) => expect is_only_updated(history) or not is_shared(history)
@@ -55,9 +63,11 @@ pub fn value_before(history: [Touch], pass: Int) -> F64 {
   history.last_where(touch => touch.pass < pass)?.value else history[0].value
 }
 
-// An update is a read and then a write, so any other read is a pass looking at the value.
+// An update is a read and then a write in one pass. Any other read is a pass looking at the value.
 fn is_only_updated(history: [Touch]) -> Bool {
-  history.chunks(2).all(pair => pair is [first, second] and not first.writes and second.writes)
+  history.chunks(2).all(pair => {
+    pair is [first, second] and not first.writes and second.writes and first.pass == second.pass
+  })
 }
 
 fn is_written_first(history: [Touch]) -> Bool {

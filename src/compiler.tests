@@ -1,6 +1,6 @@
 import ./interpreter { interpret }
 import ./machine
-import ./random_models { random_model }
+import ./random_models { models_in }
 import ./tracing { Trace }
 
 // Returns what a model prints, with `;` between the lines, or else what's wrong with it.
@@ -132,8 +132,7 @@ test "recognizing a sum doesn't change its value" {
 
 test "a compiled model prints what its source means" (batch: u32) {
   set_time_limit(120s)
-  for i in 0..10 {
-    source = random_model(10 * Int(batch) + i)
+  for source in models_in(batch) {
     var observer = Trace {}, lines = List<Text>()
     _ = machine.run(compile(source), edit observer, 10_000_000, line => lines.push(line))
     expect lines == interpret(source).printed

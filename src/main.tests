@@ -4,7 +4,7 @@ import ./audit { audit }
 import ./interpreter { interpret }
 import ./plain_gain { plain_estimates }
 import ./printed_report { Entry, read_report }
-import ./random_models { random_model }
+import ./random_models { models_in }
 
 fn with_model(source: Str, scene: fn()) {
   scenarios.run(main, autostart: false, files: [("model", source)], scene)
@@ -154,8 +154,7 @@ test "a damaged model gives a report or a complaint" (at: u16, from: u16, cut: u
 // Scouts a batch of random models, and passes on each one's source and printed report.
 fn with_random_reports(batch: u32, options: Str, check: fn(Str, [Entry])) {
   with_model("", () => {
-    for i in 0..10 {
-      source = random_model(10 * Int(batch) + i)
+    for source in models_in(batch) {
       scenarios.write_file("model", source)
       check(source, read_report(source, run_command("model {options}").stdout))
     }

@@ -1,6 +1,7 @@
 // Writes small models for tests. They use few cells, so that passes often meet, and they never use
 // a bad index. Their values are small whole numbers, so a sum is the same in any order.
 import random { Rng }
+import ./scripted_models { scripted_model }
 
 type Form =
   | set
@@ -31,6 +32,12 @@ type Routine = g | f | top_level
 const declarations = "var x = 1 var y = 2 var a[4] = 3 var b[4] = 4 var m[2, 3] = 5"
 const array_cells = "a[0], a[1], a[2], a[3], b[0], b[1], b[2], b[3]"
 const table_cells = "m[0, 0], m[0, 1], m[0, 2], m[1, 0], m[1, 1], m[1, 2]"
+
+// The models that one case of a drawn test tries.
+pub fn models_in(batch: u32) -> List<Text> {
+  seeds = List.filled_by(10, i => 10 * Int(batch) + i)
+  seeds.map(random_model) + seeds.map(scripted_model)
+}
 
 // A loop begins as in `for i7 in 0..3 { let j7 = i7`, so that a test can reverse its passes.
 // The model ends by printing some of its variables.

@@ -43,7 +43,8 @@ fn make_plan(run: Run, advice: Entry) -> Plan {
   var plan = Plan {}
   for cell, history in histories(run) {
     scratch = advice.items.first_where(item => item.role == "scratch" and item.name == cell.name)
-    is_total = if scratch is none { is_shared(history) } else { not history[0].writes }
+    is_total = cell.indexes.is_empty()
+      or if scratch is none { is_shared(history) } else { not history[0].writes }
     if advice.lists("counter", cell.name) {
       start = value_before(history, 1)
       plan.counters.push(Counter { cell, start, stride: value_before(history, 2) - start })

@@ -1,6 +1,6 @@
 import ./compiler
 import ./machine
-import ./random_models { random_model }
+import ./random_models { models_in, random_model }
 import ./watcher { Watcher }
 
 type Scouted { program: Program, ranking: List<Assessment>, output: Text }
@@ -154,8 +154,7 @@ fn keeps_last(found: Finding) -> Bool {
 // This asks what the user relies on, without any notion of a dependency.
 test "a safe loop with only sums and scratch gives the same results backward" (batch: u32) {
   set_time_limit(120s)
-  for i in 0..10 {
-    source = random_model(10 * Int(batch) + i)
+  for source in models_in(batch) {
     forward = scout(source)
     for entry in forward.ranking {
       written = forward.program.loops[entry.id]

@@ -1,7 +1,7 @@
 import ./compiler
 import ./machine
 import ./plain_watcher { plain_evidence }
-import ./random_models { random_model }
+import ./random_models { models_in }
 import ./tracing { Trace }
 
 const max_steps = 1500  // This cuts some of the random models short.
@@ -64,8 +64,8 @@ test "a variable that's declared in a pass is that pass's own" {
 
 test "the stamps give just the evidence that a search of the whole trace does" (batch: u32) {
   set_time_limit(120s)
-  for i in 0..10 {
-    program = compiler.compile(random_model(10 * Int(batch) + i))
+  for source in models_in(batch) {
+    program = compiler.compile(source)
     var recorder = Trace {}
     _ = machine.run(program, edit recorder, max_steps, _ => {})
 
