@@ -39,6 +39,8 @@
   one does. So is a variable whose step isn't a constant.
 - The pass that leaves a loop may step a counter less often than the others do. If it steps it more
   often, it isn't a counter.
+- A scalar isn't a sum if any run of the loop reads or sets it. An array's totals may be other cells in
+  each run.
 - A variable isn't scratch if any run of the loop reads its value from before that run.
 - `a[f(i)] = a[f(i)] + 1` isn't a sum if `f` is the model's own function, but `a[f(i)] += 1` is. Nor
   is `s = s + f()`, if `f` can write `s`.

@@ -37,9 +37,11 @@ fn Compiler.accumulate(edit self, place: Place, terms: [Link]) {
     if term.operator is :subtract { @unary(:negate, operand) } else { operand }
   })
 
+  variable = @program.sites[place.site].variable
+  @program.variables[variable].is_added_to = true
   for amount in amounts {
     @emit(:accumulate(amount, place))
-    @writes.push(Write { variable: @program.sites[place.site].variable, step: @known(amount) })
+    @writes.push(Write { variable, step: @known(amount) })
   }
 }
 

@@ -49,7 +49,13 @@ pub type Instruction =
 // A place in the source that reads or changes a variable.
 pub data Site { variable: VariableId, at: Size }
 
-pub data Variable { name: Text, base: Address, size: u32, extents: List<u32> = [] }
+pub data Variable {
+  name: Text,
+  base: Address,
+  size: u32,
+  extents: List<u32> = [],
+  is_added_to: Bool = false,  // Is it the target of any `accumulate`?
+}
 
 pub data Loop {
   at: Size,

@@ -41,7 +41,7 @@ pub data Usage {
   anti: Sightings = Sightings {},
   output: Sightings = Sightings {},
 
-  // A load or a store of a cell that the same run also adds to.
+  // A load or a store of a cell that the same run also adds to, or of a scalar that anything does.
   plain_use: SiteId? = none,
 
   // Did a run read a cell that several passes wrote, before it was rewritten?

@@ -1,6 +1,6 @@
 // The slow and obvious way to gather evidence. It has no stamps and no nesting levels: it takes one
 // run of one loop at a time, and searches the whole list of its accesses.
-import ./code { Address, LoopId, Program, SiteId, VariableId }
+import ./code { Address, LoopId, Program, SiteId, Variable, VariableId }
 import ./evidence { Access, AccessKind, Crossings, Dependency, DependencyKind, Evidence, Usage }
 import ./tracing { Event }
 
@@ -32,7 +32,7 @@ pub fn plain_evidence(program: Program, events: [Event]) -> List<Evidence> {
     for i, touch in run.touches {
       variable = program.sites[touch.access.site].variable
       history = run.touches[..i].filter(other => other.cell == touch.cell)
-      if plain_use(touch, history) is some(site) {
+      if plain_use(program.variables[variable], touch, history) is some(site) {
         edit usage = seen.usages.get_or_insert(variable, Usage {})
         usage.plain_use = usage.plain_use else site
       }
@@ -143,8 +143,9 @@ fn sources(touch: Touch, history: [Touch]) -> List<(DependencyKind, Touch)> {
   found
 }
 
-fn plain_use(touch: Touch, history: [Touch]) -> SiteId? {
+fn plain_use(variable: Variable, touch: Touch, history: [Touch]) -> SiteId? {
   if not touch.adds() {
+    if variable.extents.is_empty() and variable.is_added_to { return touch.access.site }
     return if history.any(other => other.adds()) { touch.access.site } else { none }
   }
 

@@ -14,17 +14,24 @@ fn Watcher.drop_uneven_counters(edit self, ended: Run) {
 }
 
 // If just one of two accesses to a cell is an addition, it isn't a sum in any run that has both.
+// A scalar is a sum in all of a loop's runs or in none, so any load or store counts against it.
 inline fn Watcher.check_plain_use(edit self, earlier: Stamp, access: Stamp) {
-  if is_addition(earlier) == is_addition(access) { return }
-  depth = @nest.shared_depth(tick_of(earlier))
   site = site_of(access)
-  if depth == 0 or @nest.levels[depth - 1].run_start <= @sites[site].mixed_run { return }
+  depth = if not is_addition(access) and @sites[site].may_be_scalar_sum {
+    @nest.levels.size
+  } else if is_addition(earlier) != is_addition(access) {
+    @nest.shared_depth(tick_of(earlier))
+  } else {
+    return
+  }
+
+  if depth == 0 or @nest.levels[depth - 1].run_start <= @sites[site].plain_run { return }
   @note_plain_use(depth, site, if is_addition(access) { earlier } else { access })
 }
 
 fn Watcher.note_plain_use(edit self, depth: Size, site: SiteId, plain: Stamp) {
-  noted_depth = @nest.shared_depth(@sites[site].mixed_run)
-  @sites[site].mixed_run = @nest.levels[depth - 1].run_start
+  noted_depth = @nest.shared_depth(@sites[site].plain_run)
+  @sites[site].plain_run = @nest.levels[depth - 1].run_start
   for level in noted_depth..depth {
     slot = @usage_slot(@runs[level].id, site)
     if @usages[slot].plain_use is none { @usages[slot].plain_use = site_of(plain) }

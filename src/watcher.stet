@@ -23,9 +23,10 @@ type Run {
 // A site nearly always charges the same loop as it did last time, which saves a hash lookup.
 type SiteCache {
   variable: VariableId,
+  may_be_scalar_sum: Bool,
   id: LoopId? = none,
   slot: Size = 0,
-  mixed_run: Tick = 0,  // Every open run that had begun by then has a plain use of the variable.
+  plain_run: Tick = 0,  // Every open run that had begun by then has a plain use of the variable.
   input_of: Noted = Noted {},
   result_of: Noted = Noted {},
 }
@@ -56,7 +57,11 @@ pub fn Watcher.new(program: Program, cores: Cores) -> Watcher {
     cells: List.filled(program.memory_size, Cell {}),
     loops: program.loops.map(written => Evidence { even_counters: written.counters }),
     additions: List.filled(program.variables.size, 0),
-    sites: program.sites.map(site => SiteCache { variable: site.variable }),
+    sites: program.sites.map(site => {
+      variable = program.variables[site.variable]
+      may_be_scalar_sum = variable.is_added_to and variable.extents.is_empty()
+      SiteCache { variable: site.variable, may_be_scalar_sum }
+    }),
   }
 }
 
