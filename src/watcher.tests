@@ -57,6 +57,11 @@ test "nor does a write in the same pass" {
   expect charges(`for i in 0..3 { if i == 0 { y = x } x = i }`) == "i anti 1-2, i output 1-2"
 }
 
+test "a distant overwrite doesn't hide a nearer one" {
+  expect charges(`for i in 0..9 { if i == 0 or i == 6 { let v = x } if i >= 6 { x = i } }`)
+    == "i anti 7-8, i output 7-8"
+}
+
 test "a variable that's declared in a pass is that pass's own" {
   expect charges(`fn f() { var t t += 1 return t } for i in 0..9 { var w[2] w[0] = w[1] + f() }`)
     == ""
