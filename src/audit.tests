@@ -87,12 +87,48 @@ fn audit_obstacle(source: Str, entry: Entry, item: Item, runs: [Run]) {
     cell.name == item.name and earlier.is_in(history) and later.is_in(history)
   })
 
+  for other_run in runs {
+    for cell, history in histories(other_run) {
+      if cell.name != item.name { continue }
+      expect distances(item.words, history).all(distance => distance >= later.pass - earlier.pass)
+    }
+  }
+
   // A closing remark has to point at a use of the same variable, in this loop.
   for remark in item.details[3..] {
     at = offset_of(source, between(remark, " at ", " "))
     expect runs.any(
       one => one.touches.any(touch => touch.at == at and touch.cell.name == item.name)
     )
+  }
+}
+
+// Returns how many passes apart each pair of touches is that an obstacle's words describe.
+fn distances(words: Str, history: [Touch]) -> List<Int> {
+  var found = List<Int>()
+  for j, later in history {
+    for i, earlier in history[..j] {
+      if earlier.pass < later.pass and is_described(words, history, i, j) {
+        found.push(later.pass - earlier.pass)
+      }
+    }
+  }
+
+  found
+}
+
+// Two additions are only ever a sum, so the other kinds leave out what could be two additions.
+fn is_described(words: Str, history: [Touch], earlier: Size, later: Size) -> Bool {
+  is_handed_on =
+    not history[later].writes and history[..later].find_last_where(touch => touch.writes) == earlier
+  is_overwritten = history[later].writes and not is_only_updated(history)
+  match words {
+    "passes add to it in turn, and it's more than a sum" => is_handed_on
+    "a pass reads what an earlier pass wrote" =>
+      is_handed_on and not is_only_updated(history[later..].first_items(2))
+    "a pass overwrites what an earlier pass read" =>
+      is_overwritten and not history[..=earlier].any(touch => touch.writes)
+    else => is_overwritten and history[earlier].writes
   }
 }
 

@@ -5,6 +5,7 @@ import ./interpreter { interpret }
 import ./plain_gain { plain_estimates }
 import ./printed_report { Entry, read_report }
 import ./random_models { models_in }
+import ./scripted_models { every_script }
 
 fn with_model(source: Str, scene: fn()) {
   scenarios.run(main, autostart: false, files: [("model", source)], scene)
@@ -151,30 +152,37 @@ test "a damaged model gives a report or a complaint" (at: u16, from: u16, cut: u
   })
 }
 
-// Scouts a batch of random models, and passes on each one's source and printed report.
-fn with_random_reports(batch: u32, options: Str, check: fn(Str, [Entry])) {
+// Scouts each model, and passes on its source and its printed report.
+fn with_reports(sources: [Text], options: Str, check: fn(Str, [Entry])) {
   with_model("", () => {
-    for source in models_in(batch) {
+    for source in sources {
       scenarios.write_file("model", source)
       check(source, read_report(source, run_command("model {options}").stdout))
     }
   })
 }
 
+fn audit_report(source: Str, entries: [Entry]) {
+  runs = interpret(source).runs
+  expect entries.size == source.count("for ") + source.count("while ")
+  for entry in entries { audit(source, entry, runs.filter(run => run.at == entry.at)) }
+}
+
 test "a report lists just what passes share, and cites what really happened" (batch: u32)
     with scenarios {
   set_time_limit(120s)
-  with_random_reports(batch, "", (source, entries) => {
-    runs = interpret(source).runs
-    expect entries.size == source.count("for ") + source.count("while ")
-    for entry in entries { audit(source, entry, runs.filter(run => run.at == entry.at)) }
-  })
+  with_reports(models_in(batch), "", (source, entries) => audit_report(source, entries))
+}
+
+test "so does the report on every way that four passes can use a scalar" with scenarios {
+  set_time_limit(120s)
+  with_reports(every_script(4), "", (source, entries) => audit_report(source, entries))
 }
 
 test "a safe loop that's changed as advised gives the same results backward" (batch: u32)
     with scenarios {
   set_time_limit(120s)
-  with_random_reports(batch, "", (source, entries) => {
+  with_reports(models_in(batch), "", (source, entries) => {
     in_order = interpret(source).seen
     for entry in entries {
       if entry.is_safe() { expect interpret(source, entry).seen == in_order }
@@ -191,7 +199,7 @@ test "a report's gains and ranks are those of the best schedule" (
 ) with scenarios {
   set_time_limit(120s)
   max_steps = if stop is some(steps) { Int(steps) + 1 } else { most_steps }
-  with_random_reports(batch, "--cores {cores} --max-steps {max_steps}", (source, entries) => {
+  with_reports(models_in(batch), "--cores {cores} --max-steps {max_steps}", (source, entries) => {
     estimates = plain_estimates(source, cores, max_steps) catch _ { panic("a random model failed") }
     for entry in entries {
       estimate = estimates[entry.at]

@@ -14,26 +14,47 @@ const actions: List<Text> = [
   "CELL = 0 CELL += pass",
 ]
 
-// Its loops begin as those of `random_model` do.
 pub fn scripted_model(seed: Int) -> Text {
-  var rng = random.new(seed), script = ""
+  var rng = random.new(seed)
   cells: List<Text> = if rng.chance(0.6) { ["x"] } else { ["a[0]", "a[0]", "a[1]"] }
-  runs = 1 + rng.below(3)
+  run_count = 1 + rng.below(3)
   passes = 2 + rng.below(5)
-  for run in 0..runs {
+  runs = List.filled_by(run_count, _ => {
     // A run that had every action would nearly always be blocked.
     choices = rng.sample(actions, 1 + rng.below(4))
-    for pass in 0..passes {
-      action = choices[rng.below(choices.size)].replace("CELL", cells[rng.below(cells.size)])
-      script.add("if run == {run} and pass == {pass} \{ {action} }\n")
+    List.filled_by(passes, _ => {
+      choices[rng.below(choices.size)].replace("CELL", cells[rng.below(cells.size)])
+    })
+  })
+
+  following(runs, if rng.chance(0.5) { "0" } else { "x, a[0], a[1]" })
+}
+
+// Returns a model for each way that one run of this many passes can use a scalar.
+pub fn every_script(passes: Int) -> List<Text> {
+  var scripts: List<List<Text>> = [[]]
+  for _ in 0..passes {
+    scripts =
+      scripts.flat_map(start => actions.map(action => start + [action.replace("CELL", "x")]))
+  }
+
+  scripts.map(script => following([script], "x"))
+}
+
+// `runs` has the statements of each run's passes. The loops begin as those of `random_model` do.
+fn following(runs: [List<Text>], results: Str) -> Text {
+  var body = ""
+  for run, script in runs {
+    for pass, statements in script {
+      body.add("if run == {run} and pass == {pass} \{ {statements} }\n")
     }
   }
 
   """
     var x = 1 var a[2] = 3
-    for r in 0..{runs} \{ let run = r
-    for p in 0..{passes} \{ let pass = p
-    {script}}}
-    print {if rng.chance(0.5) { "0" } else { "x, a[0], a[1]" }}
+    for r in 0..{runs.size} \{ let run = r
+    for p in 0..{runs[0].size} \{ let pass = p
+    {body}}}
+    print {results}
     """
 }
