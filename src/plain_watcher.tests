@@ -135,8 +135,7 @@ fn sources(touch: Touch, history: [Touch]) -> List<(DependencyKind, Touch)> {
   exposed =
     history.first_items(first_write + 1).filter(other => other.reads() and other.access.pass < pass)
   if touch.writes() and exposed.last() is some(last) and not (touch.adds() and last.adds()) {
-    is_first =
-      not history.any(other => other.writes() and other.access.pass > exposed[0].access.pass)
+    is_first = not history.any(other => other.writes() and other.access.pass > last.access.pass)
     if is_first { found.push((:anti, last)) }
   }
 

@@ -45,12 +45,11 @@ inline fn Watcher.note_write(edit self, address: Address, access: Stamp) {
   written_depth = @nest.shared_depth(tick_of(cell.last_write))
   read_depth = @nest.shared_depth(tick_of(cell.last_read))
 
-  // These runs have read the cell and never written it. If the last read is this pass's own, it
-  // mustn't replace an earlier pass's.
+  // These runs have read the cell and never written it. If the last read is this pass's own, it's
+  // kept for the passes to come, once an earlier pass's has been charged.
   for level in written_depth..read_depth {
-    if @is_in_earlier_pass(cell.last_read, level) or @kept_read(level, address) is none {
-      @keep_read(level, address)
-    }
+    if not @is_in_earlier_pass(cell.last_read, level) { @check_overwrite(level, address, access) }
+    @keep_read(level, address)
   }
 
   each_level(@cells[address].kept, level => @check_overwrite(level, address, access))
