@@ -109,6 +109,16 @@ test "a stopped run says so, and half a loop is no evidence" with scenarios {
   })
 }
 
+const unseen_reads = "the model was stopped, so check whether it reads this after the loop"
+
+test "a stopped run doesn't take it that scratch is never read again" with scenarios {
+  filling = `var t var c[9] for i in 1..9 { t = i c[0] = 35 c[i] = c[0] * t } `
+  with_model(filling + `for j in 0..999 {} print c[5], t`, () => {
+    expect run_command("model --max-steps 200").stdout.count(unseen_reads) == 2
+    expect run_command("model --max-steps 2000").stdout.count(unseen_reads) == 0
+  })
+}
+
 test "each exit code" with scenarios {
   with_model("var a[2]\nprint a[2]", () => {
     expect run_command("model") == CommandResult {
