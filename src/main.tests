@@ -200,6 +200,23 @@ test "a safe loop that's changed as advised gives the same results backward" (ba
   })
 }
 
+test "stopping a model loses no warning that a variable is read after its loop" (
+  batch: u32,
+  stop: u8,
+) with scenarios {
+  set_time_limit(120s)
+  with_reports(models_in(batch), "--max-steps {Int(stop) + 1}", (source, entries) => {
+    for whole in read_report(source, run_command("model").stdout) {
+      stopped = entries.first_where(entry => entry.at == whole.at) else panic("a loop is missing")
+      for item in stopped.items {
+        if item.role == "scratch" and whole.is_read_afterward(item.name) {
+          expect stopped.is_read_afterward(item.name) or item.details == [unseen_reads]
+        }
+      }
+    }
+  })
+}
+
 type FewCores = Int where 1 <= it <= 6
 
 test "a report's gains and ranks are those of the best schedule" (

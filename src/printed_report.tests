@@ -27,6 +27,13 @@ pub fn Entry.lists(self, role: Str, name: Str) -> Bool {
   @items.any(item => item.role == role and item.name == name)
 }
 
+pub fn Entry.is_read_afterward(self, name: Str) -> Bool {
+  @items.filter(item => item.name == name).any(item => {
+    item.words.ends_with("keep the last one written")
+      or item.details.any(line => line.ends_with("is read afterward"))
+  })
+}
+
 // This also checks that the report gives its scope, and that the table and the paragraphs agree.
 pub fn read_report(source: Str, stdout: Str) -> List<Entry> {
   report = after(stdout, "This evidence covers only this run")
