@@ -2,7 +2,7 @@
 import scan { LineIndex }
 import unicode
 import ./code { Address, Program, SiteId, Variable }
-import ./evidence { Access, Dependency, DependencyKind }
+import ./evidence { Access, Dependency, DependencyKind, Usage }
 import ./gain { Cores, speedup }
 import ./machine { Outcome }
 import ./verdict { Assessment, Finding, Role }
@@ -95,17 +95,23 @@ fn Report.finding(self, found: Finding, index: Text?) -> List<Text> {
   name = variable.name
   (totals, copies) = targets(variable, found.role)
   sum = "sum {name}: passes only add to {totals}; keep a total on each core"
-  last = if found.usage.result_site() is not none { ", and keep the last one written" } else { "" }
-  scratch = "scratch {name}: passes write {copies} before any read; give each a copy{last}"
+  scratch = @scratch(name, copies, found.usage)
   match found.role {
     :counter => [
       "counter {name}: it moves equally in every pass; work it out from the pass's number",
     ]
     :sum => [sum]
-    :scratch => [scratch]
-    :sum_and_scratch => [sum, scratch]
+    :scratch => scratch
+    :sum_and_scratch => [sum] + scratch
     :obstacle(kind) => @obstacle(found, kind, index)
   }
+}
+
+fn Report.scratch(self, name: Str, cells: Str, usage: Usage) -> List<Text> {
+  advice = "scratch {name}: passes write {cells} before any read; give each a copy"
+  if usage.result_site() is not none { return [advice + ", and keep the last one written"] }
+  if @outcome.is_finished { return [advice] }
+  [advice, "  the model was stopped, so check whether it reads this after the loop"]
 }
 
 // Words the part of a variable that's a sum, and the part that's scratch.
