@@ -122,6 +122,11 @@ test "a sum is recognized however it's spelled" {
   expect not accumulates(each("a[k + 1] = a[k - 1] + 1", "a[1] = a[2] + 1", "a[k] = a[s] + 1"))
 }
 
+test "parentheses don't hide a sum" {
+  expect accumulates(each("s = (s + k) + 2", "s = k + (s - 2)", "s = ((k + s) - 1) + k"))
+  expect not accumulates(each("s = (s)", "s = k - (s + 2)", "s = (k - s) + 2", "s = (s + k) * 2"))
+}
+
 test "recognizing a sum doesn't change its value" {
   expect output(preamble + "s = s + 1 + s print s") == "11"
   expect output(preamble + "s = 9 - k + s - 2 print s") == "11"
