@@ -1,5 +1,7 @@
+import random
 import ./interpreter { interpret }
 import ./machine
+import ./random_formulas { random_sum }
 import ./random_models { models_in }
 import ./tracing { Trace }
 
@@ -133,6 +135,13 @@ test "recognizing a sum doesn't change its value" {
   expect output(preamble + "s = s + 1e17 - 1e17 print s") == "0"
   expect output(preamble + "s = s + bump() print s") == "6"
   expect output(preamble + "a[2] = 7 a[k] = bump() + a[k] print a[1]") == "8"
+}
+
+test "any grouping of a sum is recognized, and is worked out and rounded as written" (seed: u32) {
+  var rng = random.new(seed)
+  statements = `fn shown(x) { print x return x } ` + "s = {random_sum(edit rng)} print s"
+  expect accumulates(statements)
+  expect output(preamble + statements) == interpret(preamble + statements).printed.join(";")
 }
 
 test "a compiled model prints what its source means" (batch: u32) {
