@@ -7,8 +7,10 @@ type Write { variable: VariableId, step: F64? }
 
 fn Compiler.assign(edit self, target: Reference, value: Expression) {
   place = @place(target)
-  if terms_added(target, value) is some(terms) and not @may_disturb(target, value) {
-    return @accumulate(place, terms)
+  cell = Expression.reference(target)
+  if term_holding(cell, value) is not none and not @may_disturb(target, value) {
+    amounts = @amounts_added(cell, value)
+    return @accumulate(place, amounts)
   }
 
   from = @expression(value)
@@ -17,7 +19,11 @@ fn Compiler.assign(edit self, target: Reference, value: Expression) {
 
 fn Compiler.update(edit self, target: Reference, change: Link) {
   place = @place(target)
-  if change.operator is :add | :subtract { return @accumulate(place, [change]) }
+  if change.operator is :add | :subtract {
+    amount = @amount(change)
+    return @accumulate(place, [amount])
+  }
+
   operand = @expression(change.operand)
   before = @load(place)
   after = @binary(change.operator, before, operand)
@@ -29,14 +35,9 @@ fn Compiler.store(edit self, from: Register, place: Place) {
   @writes.push(Write { variable: @program.sites[place.site].variable, step: none })
 }
 
-// A term may read the target, so all are worked out first. They're then added one at a time, so
+// A term may read the target, so all have been worked out first. They're added one at a time, so
 // that the result is rounded just as the source says.
-fn Compiler.accumulate(edit self, place: Place, terms: [Link]) {
-  amounts = terms.map(term => {
-    operand = @expression(term.operand)
-    if term.operator is :subtract { @unary(:negate, operand) } else { operand }
-  })
-
+fn Compiler.accumulate(edit self, place: Place, amounts: [Register]) {
   variable = @program.sites[place.site].variable
   @program.variables[variable].is_added_to = true
   for amount in amounts {
@@ -45,16 +46,38 @@ fn Compiler.accumulate(edit self, place: Place, terms: [Link]) {
   }
 }
 
-// If the value is the target plus or minus other terms, returns those.
-fn terms_added(target: Reference, value: Expression) -> List<Link>? {
+// If the value is the cell plus or minus other terms, returns which of its terms has the cell,
+// perhaps within parentheses. The first term is 0.
+fn term_holding(cell: Expression, value: Expression) -> Size? {
   :chain(first, links) = value else return none
   if links.any(link => link.operator is not :add | :subtract) { return none }
-  cell = Expression.reference(target)
-  if first.is_like(cell) { return links }
-  at = try links.find_where(link => link.operator is :add and link.operand.is_like(cell))
-  var terms: List<Link> = [Link { operator: :add, operand: :chain(first, links[..at]) }]
-  terms.extend(links[at + 1..])
-  terms
+  if holds(first, cell) { return 0 }
+  1 + try links.find_where(link => link.operator is :add and holds(link.operand, cell))
+}
+
+fn holds(term: Expression, cell: Expression) -> Bool {
+  term.is_like(cell) or term_holding(cell, term) is not none
+}
+
+// Works out the other terms from left to right, and returns them in the order that they're added to
+// the cell, which is from the innermost parentheses out. The cell by itself has none.
+fn Compiler.amounts_added(edit self, cell: Expression, value: Expression) -> List<Register> {
+  :chain(first, links) = value else return []
+  at = term_holding(cell, value) else panic("the value holds the cell")
+  var amounts = if at == 0 {
+    @amounts_added(cell, first)
+  } else {
+    before = @chain(first, links[..at - 1])
+    @amounts_added(cell, links[at - 1].operand) + [before]
+  }
+
+  for link in links[at..] { amounts.push(@amount(link)) }
+  amounts
+}
+
+fn Compiler.amount(edit self, term: Link) -> Register {
+  operand = @expression(term.operand)
+  if term.operator is :subtract { @unary(:negate, operand) } else { operand }
 }
 
 // A call could make the target's two mentions mean different cells, or change it in between.

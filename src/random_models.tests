@@ -122,6 +122,7 @@ fn Author.addition(edit self, cell: Str, term: Str) -> Text {
     "{cell} = {cell} + {term}",
     "{cell} = {cell} - {term} + 1",
     "{cell} = {term} + {cell}",
+    "{cell} = {term} + ({cell} - 1)",
   ])
 }
 
