@@ -26,6 +26,13 @@ test "a formula gives the same answer from constants as from variables" {
   expect output("{given} exp(y + 2), ln(x - 8), sin(y + 2), cos(y + 2)") == "1 0 0 1"
 }
 
+test "`and` and `or` of constants are constant" {
+  expect output("const fine = 1 const both = fine and 2 print both") == "1"
+  expect output("const fine = 0 var a[1 + (fine or 1)] print a[1]") == "0"
+  expect output("var x const y = {each("1 and x", "x or 1")}")
+    == "`y` isn't known until the model runs, so use `let`"
+}
+
 test "each cell of an array is separate" {
   expect output(
     "var a[2, 3, 4] = 1 a[1, 0, 3] = 5 a[0, 2, 3] *= 7 a[1, 2, 3] -= 3 print a[1, 0, 3], a[0, 2, 3], a[1, 2, 3], a[0, 0, 0]"
