@@ -1,7 +1,7 @@
 import random
 import ./interpreter { interpret }
 import ./machine
-import ./random_formulas { random_sum }
+import ./random_formulas { random_constant, random_sum }
 import ./random_models { models_in }
 import ./tracing { Trace }
 
@@ -31,6 +31,12 @@ test "`and` and `or` of constants are constant" {
   expect output("const fine = 0 var a[1 + (fine or 1)] print a[1]") == "0"
   expect output("var x const y = {each("1 and x", "x or 1")}")
     == "`y` isn't known until the model runs, so use `let`"
+}
+
+test "any formula of numbers can be a constant, and has the value that it means" (seed: u32) {
+  var rng = random.new(seed)
+  source = "const c = {random_constant(edit rng, each(1..=3))} print c"
+  expect [output(source)] == interpret(source).printed
 }
 
 test "each cell of an array is separate" {

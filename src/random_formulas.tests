@@ -16,4 +16,23 @@ pub fn random_sum(edit rng: Rng) -> Text {
   formula
 }
 
+const operators: List<Text> = ["+", "-", "*", "/", "%", "<", "<=", ">", ">=", "==", "!="]
+
+const prefixes: List<Text> = [
+  "-", "not ", "abs", "floor", "ceil", "sqrt", "exp", "ln", "sin", "cos",
+]
+
+// Returns a formula of numbers alone, with any of the operators and built-in functions.
+pub fn random_constant(edit rng: Rng, depth: Int) -> Text {
+  if depth == 0 { return pick(edit rng, ["0", "1", "0.1", "3"]) }
+  x = random_constant(edit rng, depth - 1)
+  y = random_constant(edit rng, depth - 1)
+  match rng.below(4) {
+    0 => "{pick(edit rng, prefixes)}({x})"
+    1 => "{pick(edit rng, ["min", "max", "pow"])}({x}, {y})"
+    2 => "{x} {pick(edit rng, ["and", "or"])} {y}"
+    else => "({x}) {pick(edit rng, operators)} ({y})"
+  }
+}
+
 fn pick(edit rng: Rng, choices: List<Text>) -> Text { choices[rng.below(choices.size)] }
