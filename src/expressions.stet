@@ -43,11 +43,18 @@ fn Compiler.chain(edit self, first: Expression, links: [Link]) -> Register {
 // Gives 1 if `check` passes for every condition, and evaluates none after the first that fails it.
 fn Compiler.short_circuit(edit self, conditions: [Expression], check: Unary) -> Register {
   answer = @new_register()
-  var exits = List<Label>()
+  start = @here()
+  var exits = List<Label>(), known_checks = List<F64>()
   for condition in conditions {
     value = @expression(condition)
+    if @known(value) is some(number) { known_checks.push(check.apply(number)) }
     @emit(:unary(check, answer, value))
     exits.push(@reserve())
+  }
+
+  if known_checks.size == conditions.size {
+    @program.instructions.truncate(start)  // A constant needs no code.
+    return @constant(if known_checks.has(0.0) { 0.0 } else { 1.0 })
   }
 
   for exit in exits { @fill(exit, :jump_unless(answer, @here())) }
