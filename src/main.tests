@@ -133,6 +133,14 @@ test "each exit code" with scenarios {
   })
 }
 
+test "a comment ends at a carriage return, and a byte-order mark takes no column" with scenarios {
+  with_model("\u{feff}var x for i in 0..9 \{ # doubles\rx *= 2\n}", () => {
+    stdout = run_command("model").stdout
+    expect stdout.contains("blocked by x")
+    expect stdout.contains("for i at 1:7:") and stdout.contains("writes x at 2:1")
+  })
+}
+
 test "another value of a constant can change the verdict" with scenarios {
   with_model(`const lag = 0 var a[9] for i in 2..9 { a[i] = a[i - lag] }`, () => {
     expect run_command("model").stdout.contains("independent")
