@@ -4,7 +4,7 @@ import ./audit { audit }
 import ./interpreter { interpret }
 import ./plain_gain { plain_estimates }
 import ./printed_report { Entry, read_report }
-import ./random_models { models_in }
+import ./random_models { models_in, random_model }
 import ./scripted_models { every_script }
 
 fn with_model(source: Str, scene: fn()) {
@@ -220,6 +220,20 @@ test "stopping a model loses no warning that a variable is read after its loop" 
         if item.role == "scratch" and whole.is_read_afterward(item.name) {
           expect stopped.is_read_afterward(item.name) or item.details == [unseen_reads]
         }
+      }
+    }
+  })
+}
+
+test "a report or a complaint is the same however the model was saved" (seed: u32) with scenarios {
+  source =
+    `for first in 0..2 {} ` + random_model(seed).replace("\n", " # note\n") + each("", " oops")
+  with_model(source, () => {
+    expected = run_command("model")
+    for mark in ["", "\u{feff}"] {
+      for line_end in ["\n", "\r\n", "\r"] {
+        scenarios.write_file("model", mark + source.replace("\n", line_end))
+        expect run_command("model") == expected
       }
     }
   })
