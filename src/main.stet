@@ -34,6 +34,11 @@ fn parse_override(assignment: Str) -> Override? {
   if value.is_finite() { Override { name, value } } else { none }
 }
 
+// Editors differ in how they end a line, and some begin a file with a byte-order mark.
+fn read_source(path: Path) -> Text {
+  io.read_text(path).trim_prefix("\u{feff}").replace("\r\n", "\n").replace("\r", "\n")
+}
+
 fn scout(source: Str, options: Options) {
   program = compiler.compile_with(source, options.set.filter_map(given => parse_override(given)))
   var watcher = Watcher(program, options.cores), has_printed = false
@@ -50,7 +55,7 @@ fn scout(source: Str, options: Options) {
 
 fn main() -> u8 {
   options = cli.read<Options>("scout") catch e { return cli.report(e) }
-  source = io.read_text(options.model.path()) catch e { return io.report(2, "scout: {e}") }
+  source = read_source(options.model.path()) catch e { return io.report(2, "scout: {e}") }
   scout(source, options) catch failure {
     return match failure {
       Mistake(mistake) => {

@@ -35,7 +35,6 @@ const updates: List<(Text, Binary)> = [
 
 pub fn parse(source: Str) -> List<Statement> {
   var input = scan.new(source, scan.Comments { line: "#" })
-  _ = input.eat("\u{feff}")  // Some editors begin a file with a byte-order mark.
   parse_model(edit input) catch failure {
     fail match failure {
       scan.ParseError(error) => Mistake { at: error.offset, message: error.message }

@@ -56,7 +56,3 @@ test "deep nesting is refused, but a long formula isn't" {
   expect complaint("if 1 \{".repeat(5000)).ends_with("nested too deeply")
   expect complaint("x = 1" + " + 1".repeat(5000)) == "accepted"
 }
-
-test "a file that was saved on Windows is read" {
-  expect complaint("\u{feff}var x # salt\r\nprint x\r\n") == "accepted"
-}
