@@ -71,9 +71,23 @@ pub inline fn Usage.sightings(self, kind: DependencyKind) -> edit Sightings {
   }
 }
 
-pub fn Usage.has(self, kind: DependencyKind) -> Bool { @sightings(kind).nearest is not none }
+pub fn Usage.has(self, kind: DependencyKind) -> Bool {
+  // The verdict's rules use this too, so a slip in `sightings` would change them with the code.
+  claim result == match kind {
+    :flow => @flow.nearest is not none
+    :sum => @sum.nearest is not none
+    :anti => @anti.nearest is not none
+    :output => @output.nearest is not none
+  }
 
-pub fn Usage.is_shared(self) -> Bool { @has(:flow) or @has(:sum) or @has(:anti) or @has(:output) }
+  @sightings(kind).nearest is not none
+}
+
+pub fn Usage.is_shared(self) -> Bool {
+  claim result == not every kind: DependencyKind { not @has(kind) }
+
+  @has(:flow) or @has(:sum) or @has(:anti) or @has(:output)
+}
 
 // This covers all the runs of a loop, from wherever its function was called.
 pub data Evidence {

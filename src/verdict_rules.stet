@@ -50,7 +50,18 @@ spec fn fits_role(role: Role, variable: Variable, usage: Usage, is_even_counter:
     :sum => is_harmless and usage.has(:sum) and not usage.has(:output)
     :scratch => is_harmless and usage.has(:output) and not usage.has(:sum)
     :sum_and_scratch => is_harmless and usage.has(:sum) and usage.has(:output)
-    :obstacle(kind) => not is_harmless and usage.has(kind)
+    :obstacle(kind) => not is_harmless and usage.has(kind) and is_hardest(kind, usage)
+  }
+}
+
+// A lesser obstacle never hides a harder one, and a true sum is never cited as one.
+spec fn is_hardest(kind: DependencyKind, usage: Usage) -> Bool {
+  has_seen_total = usage.has(:sum) and usage.plain_use is not none
+  match kind {
+    :flow => true
+    :sum => not usage.has(:flow) and has_seen_total
+    :anti => not usage.has(:flow) and not has_seen_total
+    :output => not usage.has(:flow) and not has_seen_total and not usage.has(:anti)
   }
 }
 

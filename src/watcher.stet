@@ -67,6 +67,7 @@ pub fn Watcher.new(program: Program, cores: Cores) -> Watcher {
 
 // Returns the evidence on each of the program's loops.
 pub fn Watcher.evidence(self) -> List<Evidence> {
+  claim result.size == @loops.size
   claim every seen in result { could_save(@cores, seen.steps, seen.saved_steps) }
 
   var loops = @loops
