@@ -10,6 +10,20 @@
 - **Is an array scratch if only some of its cells are?** Taken as no, since the advice is to give each
   pass its own. If other cells bring values into the loop or take results out, it's an obstacle, though
   splitting the array would remove it. Cells that are sums don't count.
+- **Is an array a sum if a pass looks at a subtotal of its own in it?** Taken as no, for the same reason.
+  `q[i] += x  q[n] += q[i]` is blocked, though only `q[n]` is shared. Judging each cell by itself would
+  free the loop, and take more memory for every cell.
+- **Is `t += 0.1` a "simple counter"?** Taken as yes, though its steps round. `while t < 1 { t += 0.1 }`
+  makes 11 passes, and 10 once `t` is worked out from the pass's number. Allowing only whole steps
+  would be exact, and would block any loop that reads such a clock.
+- **Should a variable's obstacles all be shown?** Only the hardest kind is. `a[i] = a[i - 8] + a[i + 1]`
+  is cited at distance 8, and its overwritten read at distance 1 isn't mentioned.
+- **May a pass move between cores?** The gain takes it that it may, so 9 equal passes on 8 cores gain
+  8x. If each stayed on one core they'd gain 4.5x, and loops with few passes would rank lower.
+- **Is declaring an array work?** It's one step whatever its size, so `var w[1e6]` in a loop adds almost
+  nothing to its gain or toward `--max-steps`. A step for each cell would rank such a loop higher, but
+  large arrays could then use up `--max-steps` before any loop ran.
+- **Should memory have a limit?** It has none, so a huge array takes all that there is.
 
 ## Rules that must always hold
 1. A loop is never called safe if one pass reads another's result, apart from the sums and counters
@@ -21,6 +35,7 @@
 4. What's listed as a sum, a counter or scratch really is one: no pass looks at a sum, a counter's
    value follows from the pass's number, and a pass writes scratch before it reads it. No value that
    a loop leaves in scratch is read afterward, unless it's a scalar and the report says to keep it.
+   If the model was stopped before that could be seen, the report says so.
 5. Loops are ranked by possible gain, and no gain is more than the cores could give.
 6. Every report says that its evidence covers only this run, and a loop that never made two passes
    is never called safe.
@@ -38,13 +53,14 @@
 - A count that only some passes step is listed as a sum if no pass reads it, and is an obstacle if
   one does. So is a variable whose step isn't a constant.
 - The pass that leaves a loop may step a counter less often than the others do. If it steps it more
-  often, it isn't a counter.
+  often, it isn't a counter. How often passes step a counter may differ from one run to the next.
 - A scalar isn't a sum if any run of the loop reads or sets it. An array's totals may be other cells in
   each run.
 - A variable isn't scratch if any run of the loop reads its value from before that run.
 - `a[f(i)] = a[f(i)] + 1` isn't a sum if `f` is the model's own function, but `a[f(i)] += 1` is. Nor
-  is `s = s + f()`, if `f` can write `s`.
+  is `s = s + f()`, if `f` can write `s`, or an addition in two statements, as in `let t = s + x  s = t`.
 - `s += f()` and its like read `s` after the call.
 - A loop that can print is at best "safe with changes".
 - `%` takes the sign of its divisor. Dividing by 0 gives an infinity or NaN, and isn't a mistake.
+- A line ends with LF, CR LF or CR. Columns count characters, and not a byte-order mark.
 - A model that fails as it runs, as with a bad index, gets no report.

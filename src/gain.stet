@@ -2,7 +2,8 @@
 
 pub type Cores = Int where it >= 1
 
-// The fewest steps that a run could take, if cores cost nothing to start and a pass can't be split.
+// The fewest steps that a run could take, if cores cost nothing to start. A pass is on one core at
+// a time, but may be paused and moved to another.
 pub fn spread_steps(steps: Size, longest_pass: Size, cores: Cores) -> Size {
   require longest_pass <= steps
   claim longest_pass <= result <= steps

@@ -48,6 +48,22 @@ test "nor is a scalar that another run of the loop looks at or sets" {
   expect judged(two_uses + "f(1) b[0] = s s = 0 f(1)") == "safe with changes, s sum"
 }
 
+test "nor is an array, if a run adds to any of its cells and also reads or sets that one" {
+  expect body(each(`a[i] += b[i] a[20] += a[i]`, `a[0] = 0 a[0] += i a[20] += a[0]`))
+    == "blocked, a obstacle(sum)"
+}
+
+test "a counter may step by a fraction, though its steps round" {
+  stepping = `while t < 1 { t += 0.1 k += 1 } print k`
+  expect judged(stepping) == "safe with changes, t counter, k counter"
+  expect scout("var t var k " + stepping).output == "11"
+}
+
+test "a counter may move further in one run than in another" {
+  expect judged(`fn f(n) { for i in 0..9 { for j in 0..n { a[k] = i k += 1 } } } f(0) f(1) f(3)`)
+    == "safe with changes, k counter"
+}
+
 test "a counter can be read only if every pass steps it equally" {
   expect body(`a[k] = 1 k += 2`) == "safe with changes, k counter"
   expect body(`for j in 0..3 { a[k] = 1 k += 1 }`) == "safe with changes, k counter"
