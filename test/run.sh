@@ -44,6 +44,10 @@ for finding in 'counter reading' 'sum water_made' 'scratch smoothed' 'obstacle f
   expect_text out "$finding:"
 done
 
+expect_exit 0 "$PROGRAM" "$(dirname "$0")/../examples/desalination.model" --set vessels=9
+grep '^   1  ' out > best
+expect_text best ' 2.79x '
+
 expect_exit 2 "$PROGRAM" missing
 expect_text err 'no such file or folder'
 
