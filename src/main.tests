@@ -315,7 +315,7 @@ test "a gain in parentheses keeps each pass whole too" with scenarios {
 
 type FewCores = Int where 1 <= it <= 6
 
-test "a report's gains and ranks are those of the best schedule" (
+test "a report's gains and ranks are those of whole passes, handed out in order" (
   batch: u32,
   cores: FewCores,
   stop: u8?,
@@ -334,5 +334,22 @@ test "a report's gains and ranks are those of the best schedule" (
 
     expect entries
       == entries.sorted_by(entry => (not entry.is_safe(), -estimates[entry.at].gain, entry.at))
+  })
+}
+
+test "no gain falls with more cores, and one core gains nothing" (seed: u32, stop: u8?)
+    with scenarios {
+  source = random_model(seed)
+  max_steps = if stop is some(steps) { Int(steps) + 1 } else { most_steps }
+  with_model(source, () => {
+    var with_fewer = Map<Size, F64>()
+    for cores in [1, 2, 3, 4, 5, 6, 7, 1000, Int.max_value()] {
+      stdout = run_command("model --cores {cores} --max-steps {max_steps}").stdout
+      for entry in read_report(source, stdout) {
+        gain = entry.gain.trim_chars(ascii_set("(x)")).to_float() else panic("expected a number")
+        expect if cores == 1 { gain == 1.0 } else { with_fewer[entry.at] <= gain <= F64(cores) }
+        with_fewer[entry.at] = gain
+      }
+    }
   })
 }

@@ -41,7 +41,7 @@ pub fn plain_estimates(source: Str, cores: Int, max_steps: Int) -> Map<Size, Est
   for id, written in program.loops {
     runs = stopwatch.ended.filter(run => run.id == id)
     serial = runs.sum(run => run.pass_steps.sum())
-    spread = runs.sum(run => rounds(run.pass_steps, cores))
+    spread = runs.sum(run => plain_finish(run.pass_steps, cores))
     estimates[written.at] = Estimate {
       share: 100.0 * F64(serial) / F64(total),
       gain: F64(total) / F64(total - serial + spread),
@@ -51,15 +51,15 @@ pub fn plain_estimates(source: Str, cores: Int, max_steps: Int) -> Map<Size, Est
   estimates
 }
 
-// In each round, the cores take a step of the passes that have the most left. No schedule is
-// faster.
-fn rounds(take left: List<Int>, cores: Int) -> Int {
-  var count = 0
-  while left.any(steps => steps > 0) {
-    left.sort_by(steps => -steps)
-    for i in 0..min(cores, left.size) { left[i] -= 1 }
-    count += 1
+// Gives each pass in turn to a core that has had the least to do, and returns the most that any
+// has.
+pub fn plain_finish(pass_steps: [Int], cores: Int) -> Int {
+  // A core that never gets a pass makes no difference.
+  var loads = List.filled(min(cores, pass_steps.size), 0)
+  for steps in pass_steps {
+    core = loads.find_min_by(load => load) else panic("there's a core")
+    loads[core] += steps
   }
 
-  count
+  loads.max() else 0
 }
