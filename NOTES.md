@@ -18,8 +18,6 @@
   would be exact, and would block any loop that reads such a clock.
 - **Should a variable's obstacles all be shown?** Only the hardest kind is. `a[i] = a[i - 8] + a[i + 1]`
   is cited at distance 8, and its overwritten read at distance 1 isn't mentioned.
-- **May a pass move between cores?** The gain takes it that it may, so 9 equal passes on 8 cores gain
-  8x. If each stayed on one core they'd gain 4.5x, and loops with few passes would rank lower.
 - **Is declaring an array work?** It's one step whatever its size, so `var w[1e6]` in a loop adds almost
   nothing to its gain or toward `--max-steps`. A step for each cell would rank such a loop higher, but
   large arrays could then use up `--max-steps` before any loop ran.
@@ -36,7 +34,8 @@
    value follows from the pass's number, and a pass writes scratch before it reads it. No value that
    a loop leaves in scratch is read afterward, unless it's a scalar and the report says to keep it.
    If the model was stopped before that could be seen, the report says so.
-5. Loops are ranked by possible gain, and no gain is more than the cores could give.
+5. Loops are ranked by gain. Every gain is one that the cores could really give, with each pass whole
+   on one core. No gain falls with more cores, and on one core every gain is 1.00x.
 6. Every report says that its evidence covers only this run, and a loop that never made two passes
    is never called safe.
 

@@ -95,7 +95,7 @@ pub data Evidence {
   passes: Int = 0,
   has_repeated: Bool = false,  // Did any run finish two passes?
   steps: Int = 0,              // This includes inner loops and calls.
-  saved_steps: Int = 0,        // The most that spreading every run across the cores could save.
+  saved_steps: Int = 0,        // What spreading every run across the cores would save.
   usages: Map<VariableId, Usage> = Map(),
 
   // The loop's counters that all the finished passes of a run stepped equally often, in every run.

@@ -31,10 +31,10 @@ test "a whole report" with scenarios {
     Other inputs, sizes or branches may have dependencies that it didn't.
 
     rank  loop      at    work     gain  verdict
-       1  for i     4:3  98.6%   3.82x   safe with changes
+       1  for i     4:3  98.6%   3.71x   safe with changes
        2  for step  3:1  99.3%  (1.99x)  blocked by salt
 
-    Gain is the most that the whole model could speed up, with that loop on 4 cores.
+    Gain is how much the whole model could speed up, with that loop on 4 cores.
     It's in parentheses if the loop isn't known to be safe. Work includes inner loops.
 
     1. for i at 4:3: safe with changes (100 passes in 2 runs)

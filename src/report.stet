@@ -48,7 +48,7 @@ fn Report.summary(self) -> Text {
   cores = counted(@cores, "core", "cores")
   """
     {unicode.format_table(rows, [:right, :left, :left, :right, :right, :left])}
-    Gain is the most that the whole model could speed up, with that loop on {cores}.
+    Gain is how much the whole model could speed up, with that loop on {cores}.
     It's in parentheses if the loop isn't known to be safe. Work includes inner loops.
     """
 }

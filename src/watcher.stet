@@ -3,10 +3,11 @@ part crossings, roles, shadow
 
 import ./code { Address, LoopId, Program, SiteId, VariableId, max_loop_depth }
 import ./evidence { Access, AccessKind, Crossings, Dependency, DependencyKind, Evidence, Usage }
-import ./gain { Cores, could_save, spread_steps }
+import ./gain { Cores, could_save }
 import ./machine { Observer }
 import ./nest { Nest }
 import ./pass_log { PassLog }
+import ./schedule { Schedule }
 import ./stamp { Stamp, Tick, is_addition, pack, site_of, tick_of, untouched }
 import ./tally { Tally }
 
@@ -17,7 +18,6 @@ type Run {
   tallies: List<Tally>,
   steps_at_entry: Int,
   steps_at_pass: Int,
-  longest_pass: Int = 0,
 }
 
 // A site nearly always charges the same loop as it did last time, which saves a hash lookup.
@@ -34,7 +34,8 @@ type SiteCache {
 pub type Watcher {
   pub readonly cores: Cores,
   nest: Nest = Nest(),
-  runs: List<Run> = [],  // One for each level of the nest.
+  runs: List<Run> = [],       // One for each level of the nest.
+  schedules: List<Schedule>,  // By level. They're reused, so a run doesn't allocate one.
   cells: List<Cell>,
   kept_reads: List<List<Stamp>> = List.filled(max_loop_depth, []),  // By level, and then address.
   loops: List<Evidence>,
@@ -54,6 +55,7 @@ pub fn Watcher.new(program: Program, cores: Cores) -> Watcher {
 
   Watcher {
     cores,
+    schedules: List.filled(max_loop_depth, Schedule(cores)),
     cells: List.filled(program.memory_size, Cell {}),
     loops: program.loops.map(written => Evidence { even_counters: written.counters }),
     additions: List.filled(program.variables.size, 0),
@@ -102,7 +104,7 @@ pub Watcher is Observer {
     @nest.next_pass()
     edit run = @runs[@runs.size - 1]
     run.passes.next_pass(@nest.now)
-    run.longest_pass = max(run.longest_pass, steps - run.steps_at_pass)
+    @schedules[@runs.size - 1].add_pass(steps - run.steps_at_pass)
     run.steps_at_pass = steps
     for edit tally in run.tallies { tally.next_pass(@additions[tally.variable]) }
   }
@@ -119,7 +121,7 @@ pub Watcher is Observer {
     seen.passes += run.passes.finished + Int(is_early and last_pass > 0)
     seen.has_repeated = seen.has_repeated or run.passes.finished >= 2
     seen.steps += work
-    seen.saved_steps += work - spread_steps(work, max(run.longest_pass, last_pass), @cores)
+    seen.saved_steps += work - @schedules[@runs.size].finish(last_pass)
   }
 
   fn declare(edit self, base: Address, size: u32) { @cells[base..base + size].fill(Cell {}) }

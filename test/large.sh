@@ -19,6 +19,11 @@ expect_text out 'pass 4 (i = 3) adds to a[3] at 3:27'
 expect_text out 'distance 999,996 passes, in run 1; the nearest of 1 seen'
 expect_text out 'for j at 3:3: safe with changes'
 
+# A huge number of cores doesn't slow down millions of short passes that follow many long ones.
+echo 'for i in 0..3e6 { if i < 5000 { for j in 0..i {} } else if i % 2 { let x = i + 1 } }' > model
+"$PROGRAM" model --cores 9223372036854775807 > out
+expect_text out ' 6089.54x '  # The longest pass decides.
+
 # The deepest level is charged like any other.
 {
   echo 'var a[3]'
