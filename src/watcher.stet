@@ -50,6 +50,16 @@ pub type Watcher {
 }
   claim every seen in @loops { could_save(@cores, seen.steps, seen.saved_steps) }
 
+  // A schedule has all the steps of its run's finished passes, and none from any other run.
+  claim every level, schedule in @schedules {
+    schedule.cores == @cores
+      and if @runs.get(level) is some(run) {
+        schedule.passes.sum() == run.steps_at_pass - run.steps_at_entry
+      } else {
+        schedule.passes == []
+      }
+  }
+
 pub fn Watcher.new(program: Program, cores: Cores) -> Watcher {
   claim result.cores == cores
 
@@ -113,7 +123,6 @@ pub Watcher is Observer {
     @nest.leave()
     @context = @contexts[@context].outer
     run = @runs.pop() else panic("a loop is entered before it's left")
-    @drop_uneven_counters(run)
     last_pass = steps - run.steps_at_pass
     work = steps - run.steps_at_entry
 
@@ -122,6 +131,7 @@ pub Watcher is Observer {
     seen.has_repeated = seen.has_repeated or run.passes.finished >= 2
     seen.steps += work
     seen.saved_steps += work - @schedules[@runs.size].finish(last_pass)
+    @drop_uneven_counters(run)
   }
 
   fn declare(edit self, base: Address, size: u32) { @cells[base..base + size].fill(Cell {}) }
