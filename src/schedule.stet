@@ -23,7 +23,6 @@ pub type Schedule {
 pub fn Schedule.new(cores: Cores) -> Schedule {
   claim result.cores == cores and result.passes == []
 
-  proof all_idle(cores)
   Schedule { cores, groups: [Group { free_at: 0, cores }] }
 }
 
@@ -57,7 +56,6 @@ pub fn Schedule.finish(edit self, last_pass: Size) -> Size {
   @groups.push(Group { free_at: 0, cores: @cores })
   @waiting = 0
   @passes = proof_only([])
-  proof all_idle(@cores)
   end
 }
 
@@ -82,7 +80,7 @@ fn Schedule.hand_out(edit self) {
   proof equal_passes(@cores, @passes, @waiting, @steps_each)
   var left = @waiting
   while left > 0 {
-    invariant 0 <= left <= @waiting
+    // The cores are as they'd be if the passes so far had been handed out one by one.
     invariant describes(@groups, with_passes(loads, @waiting - left, @steps_each))
 
     spec so_far = with_passes(loads, @waiting - left, @steps_each)

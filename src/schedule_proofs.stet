@@ -64,9 +64,6 @@ proof fn one_pass(loads: [Int], steps: Int, time: Int) {
   require loads.size > 0
   claim free_by(with_pass(loads, steps), time)
     == max(free_by(loads, time) - 1, 0) + min(free_by(loads, time - steps), 1)
-
-  free_between(loads, time)
-  free_between(loads, time - steps)
 }
 
 // So do several, if they can all begin before any of them ends.
@@ -109,7 +106,6 @@ proof fn one_round(loads: [Int], steps: Int) {
   require loads.size > 0, steps >= 0, latest(loads) <= earliest(loads) + steps
   claim is_delayed(loads, with_passes(loads, loads.size, steps), steps)
 
-  free_between(loads, earliest(loads) + steps)
   prove every time: Time {
     free_by(with_passes(loads, loads.size, steps), time.steps) == free_by(loads, time.steps - steps)
   } by {
@@ -130,7 +126,6 @@ proof fn delayed_extremes(loads: [Int], later: [Int], delay: Int) {
     (earliest(later) <= time) == (earliest(loads) + delay <= time)
       and (latest(later) <= time) == (latest(loads) + delay <= time)
   } by {
-    prove free_by(later, Time { steps: time }.steps) == free_by(loads, time - delay)
     free_between(later, time)
     free_between(loads, time - delay)
   }
@@ -156,7 +151,6 @@ proof fn part_round(loads: [Int], count: Int, steps: Int) {
   claim latest(with_passes(loads, count, steps)) == latest(loads) + steps
 
   later = with_passes(loads, count, steps)
-  free_between(loads, earliest(loads) + steps)
   prove every time in [earliest(later), latest(later), latest(loads), latest(loads) + steps] {
     (earliest(later) <= time) == (latest(loads) <= time)
       and (latest(later) <= time) == (latest(loads) + steps <= time)
@@ -164,7 +158,6 @@ proof fn part_round(loads: [Int], count: Int, steps: Int) {
     several_passes(loads, count, steps, time)
     free_between(later, time)
     free_between(loads, time)
-    free_between(loads, time - steps)
   }
 }
 
@@ -190,13 +183,7 @@ proof fn stay_ahead(cores: Int, more: Int, passes: [Int], time: Int) {
     stay_ahead(cores, more, before, time - steps)
     one_pass(loads_after(cores, before), steps, time)
     one_pass(loads_after(more, before), steps, time)
-    free_between(loads_after(cores, before), time)
-    free_between(loads_after(cores, before), time - steps)
   }
-}
-
-proof fn all_idle(cores: Cores) {
-  claim describes([Group { free_at: 0, cores }], loads_after(cores, []))
 }
 
 proof fn extremes(groups: [Group], loads: [Int]) {
@@ -205,17 +192,11 @@ proof fn extremes(groups: [Group], loads: [Int]) {
   claim earliest(loads) == groups[groups.size - 1].free_at and latest(loads) == groups[0].free_at
 
   free_between(loads, earliest(loads))
-  prove free_in(groups, earliest(loads)) > 0
   free_between(loads, groups[groups.size - 1].free_at)
-  prove free_in(groups, groups[groups.size - 1].free_at) > 0
   free_between(loads, latest(loads))
   free_between(loads, groups[0].free_at)
   prove if latest(loads) < groups[0].free_at {
     free_in(groups, latest(loads)) < free_in(groups, groups[0].free_at)
-  }
-
-  prove if latest(loads) > groups[0].free_at {
-    free_in(groups, latest(loads)) == free_in(groups, groups[0].free_at)
   }
 }
 
@@ -229,9 +210,6 @@ proof fn take_rounds(before: [Group], groups: [Group], loads: [Int], rounds: Int
   claim describes(groups, with_passes(loads, rounds * loads.size, steps))
 
   whole_rounds(loads, rounds, steps)
-  prove every time: Time {
-    free_in(groups, time.steps) == free_in(before, time.steps - rounds * steps)
-  }
 }
 
 proof fn take_first(before: [Group], groups: [Group], loads: [Int], count: Int, steps: Int) {
@@ -245,7 +223,6 @@ proof fn take_first(before: [Group], groups: [Group], loads: [Int], count: Int, 
 
   claim describes(groups, with_passes(loads, count, steps))
 
-  extremes(before, loads)
   prove every time: Time {
     if earliest(loads) <= time.steps { count <= free_in(before, time.steps) }
   }
@@ -254,7 +231,6 @@ proof fn take_first(before: [Group], groups: [Group], loads: [Int], count: Int, 
     free_in(groups, time.steps) == free_by(with_passes(loads, count, steps), time.steps)
   } by {
     several_passes(loads, count, steps, time.steps)
-    free_between(loads, time.steps)
     free_between(loads, time.steps - steps)
   }
 }

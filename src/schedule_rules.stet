@@ -16,7 +16,6 @@ pub proof fn more_cores_are_never_slower(cores: Int, more: Int, passes: [Int]) {
   claim run_time(more, passes) <= run_time(cores, passes)
 
   stay_ahead(cores, more, passes, run_time(cores, passes))
-  free_between(loads_after(cores, passes), run_time(cores, passes))
   free_between(loads_after(more, passes), run_time(cores, passes))
 }
 
