@@ -353,3 +353,81 @@ test "no gain falls with more cores, and one core gains nothing" (seed: u32, sto
     }
   })
 }
+
+test "a clock that steps by 0.1 is listed with a warning" with scenarios {
+  source = """
+    var t = 0
+    var k = 0
+    var load[12]
+    while t < 1 \{
+      load[k] = sin(t)
+      k += 1
+      t += 0.1
+    }
+    print k
+    """
+
+  expected = """
+    11
+
+    This evidence covers only this run of 121 steps.
+    Other inputs, sizes or branches may have dependencies that it didn't.
+
+    rank  loop   at    work    gain  verdict
+       1  while  4:1  94.2%  4.48x   safe with changes
+
+    Gain is how much the whole model could speed up, with that loop on 8 cores.
+    It's in parentheses if the loop isn't known to be safe. Work includes inner loops.
+
+    1. while at 4:1: safe with changes (11 passes in 1 run)
+       counter t: it moves equally in every pass; work it out from the pass's number
+         its step isn't whole, so that can round differently; check any test or index that uses it
+       counter k: it moves equally in every pass; work it out from the pass's number
+       exit at 4:1: a pass decides when the loop ends; find the end before spreading it
+    """
+
+  with_model(source, () => {
+    expect run_command("model --cores 8") == CommandResult { stdout: expected + "\n" }
+  })
+}
+
+test "a blocked loop has the warning too, but not for a fractional start or a sum" with scenarios {
+  source = """
+    const dx = 1 / 2
+    var x = 10
+    var y = 0.25
+    var spent
+    var a[7]
+    for i in 1..7 \{
+      x -= dx
+      y += 4 * dx
+      spent += 0.1 * i
+      a[i] = a[i - 1] + x * y
+    }
+    """
+
+  expected = """
+    This evidence covers only this run of 80 steps.
+    Other inputs, sizes or branches may have dependencies that it didn't.
+
+    rank  loop   at    work     gain  verdict
+       1  for i  6:1  91.3%  (2.58x)  blocked by a
+
+    Gain is how much the whole model could speed up, with that loop on 4 cores.
+    It's in parentheses if the loop isn't known to be safe. Work includes inner loops.
+
+    1. for i at 6:1: blocked (6 passes in 1 run)
+       obstacle a: a pass reads what an earlier pass wrote
+         pass 1 (i = 1) writes a[1] at 10:3
+         pass 2 (i = 2) reads a[1] at 10:10
+         distance 1 pass, in run 1; the nearest of 5 seen
+       counter x: it moves equally in every pass; work it out from the pass's number
+         its step isn't whole, so that can round differently; check any test or index that uses it
+       counter y: it moves equally in every pass; work it out from the pass's number
+       sum spent: passes only add to it; keep a total on each core
+    """
+
+  with_model(source, () => {
+    expect run_command("model --cores 4") == CommandResult { stdout: expected + "\n" }
+  })
+}
