@@ -431,3 +431,63 @@ test "a blocked loop has the warning too, but not for a fractional start or a su
     expect run_command("model --cores 4") == CommandResult { stdout: expected + "\n" }
   })
 }
+
+const rounding =
+  "its step isn't whole, so that can round differently; check any test or index that uses it"
+
+// Steps `t` in each way that makes a counter, beside a sum, and expects the warning just where it's
+// due. The two loops at the end step the same variable by constants of their own.
+fn expect_warnings(start: Str, step: Str, is_whole: Bool) {
+  bodies: List<Text> = [
+    `t += d`,
+    `t -= d`,
+    `t = d + t`,
+    `t = t + d + d`,
+    `advance()`,
+    `for j in 0..10 { advance() }`,
+    `t += d  blocker *= t`,
+  ]
+
+  sources: List<Text> = bodies.map(body => """
+    const d = {step} var t = {start} var total var blocker
+    fn advance() \{ t += d }
+    for i in 0..3 \{ {body}  if i > 0 \{ total += d } }
+    for ones in 0..3 \{ t += 1 }
+    for halves in 0..3 \{ t += 0.5 }
+    """)
+
+  with_reports(sources, "", (_, entries) => {
+    for entry in entries {
+      expect entry.lists("counter", "t") and entry.lists("sum", "total") == (entry.index == "i")
+      is_due = entry.index == "halves" or (entry.index != "ones" and not is_whole)
+      for item in entry.items {
+        expect item.details.count(line => line == rounding) == Int(is_due and item.name == "t")
+      }
+    }
+  })
+}
+
+type Divisor = Int where 1 <= it <= 10
+
+test "a counter is warned of exactly when its step isn't whole" (
+  start: i8,
+  dividend: i32,
+  divisor: Divisor,
+) with scenarios {
+  expect_warnings("{start} / 4", "{dividend} / {divisor}", Int(dividend) % divisor == 0)
+}
+
+test "a step of any size can be whole, but an infinite one isn't" with scenarios {
+  (step, is_whole) = each(
+    ("0", true),
+    ("4 * 0.5", true),
+    ("1e16", true),
+    ("-1e300", true),
+    ("1e-300", false),
+    ("1 + 1e-15", false),
+    ("1e15 + 0.5", false),
+    ("1 / 0", false),
+  )
+
+  expect_warnings("0", step, is_whole)
+}
