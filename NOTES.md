@@ -38,6 +38,7 @@
    on one core. No gain falls with more cores, and on one core every gain is 1.00x.
 6. Every report says that its evidence covers only this run, and a loop that never made two passes
    is never called safe.
+7. A counter whose step isn't whole is never listed without the warning about rounding.
 
 ## Other rules
 - Safe loops rank above all others, whose gain isn't possible yet. Ties keep the source's order.
@@ -53,6 +54,8 @@
   one does. So is a variable whose step isn't a constant.
 - The pass that leaves a loop may step a counter less often than the others do. If it steps it more
   often, it isn't a counter. How often passes step a counter may differ from one run to the next.
+- Only a counter's step decides whether it gets the warning, and not its starting value, how often a
+  pass steps it or the loop's verdict. `t = t + 0.5 + 0.5` steps twice by 0.5. An infinite step isn't whole.
 - A scalar isn't a sum if any run of the loop reads or sets it. An array's totals may be other cells in
   each run.
 - A variable isn't scratch if any run of the loop reads its value from before that run.

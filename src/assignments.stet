@@ -105,10 +105,7 @@ fn summarize(writes: [Write]) -> List<Write> {
   steps.map((variable, step) => Write { variable, step })
 }
 
-fn Compiler.counters(self, writes: [Write]) -> List<VariableId> {
-  summarize(writes)
-    .filter(
-      write => write.step is not none and @program.variables[write.variable].extents.is_empty()
-    )
-    .map(write => write.variable)
+fn Compiler.counters(self, writes: [Write]) -> Map<VariableId, F64> {
+  scalars = summarize(writes).filter(write => @program.variables[write.variable].extents.is_empty())
+  Map.of_pairs(scalars.filter_map(write => (write.variable, try write.step)))
 }

@@ -59,10 +59,12 @@ pub data Variable {
 
 pub data Loop {
   at: Size,
-  index: Text? = none,  // A `while` loop has none.
+  index: Text? = none,    // A `while` loop has none.
   exit_at: Size? = none,  // The first `while`, `break` or `return` that lets a pass end the loop.
-  counters: List<VariableId> = [],  // The scalars that it only changes by adding one constant.
   prints: Bool = false,
+
+  // The scalars that it only changes by adding one constant, each with that step.
+  counters: Map<VariableId, F64> = Map(),
 }
 
 pub type Printed = label(Text) | value(Register)

@@ -168,7 +168,7 @@ test "a compiled model prints what its source means" (batch: u32) {
 
 fn counters_of(body: Str) -> List<Text> {
   program = compile("{preamble} for i in 0..3 \{ {body} }")
-  program.loops[0].counters.map(id => program.variables[id].name)
+  program.loops[0].counters.keys().map(id => program.variables[id].name)
 }
 
 test "a loop's counters are the scalars that it only steps by one constant" {

@@ -22,7 +22,7 @@ fn Touch.writes(self) -> Bool { @access.kind is not :load }
 fn Touch.adds(self) -> Bool { @access.kind is :accumulate }
 
 pub fn plain_evidence(program: Program, events: [Event]) -> List<Evidence> {
-  var loops = program.loops.map(written => Evidence { even_counters: written.counters })
+  var loops = program.loops.map(written => Evidence { even_counters: written.counters.keys() })
   runs = split_into_runs(events)
   for run in runs {
     edit seen = loops[run.id]

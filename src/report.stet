@@ -1,7 +1,7 @@
 // Words the ranking for an engineer: a table of all the loops, and then what was found in each.
 import scan { LineIndex }
 import unicode
-import ./code { Address, Program, SiteId, Variable }
+import ./code { Address, Loop, Program, SiteId, Variable }
 import ./evidence { Access, Dependency, DependencyKind, Usage }
 import ./gain { Cores, speedup }
 import ./machine { Outcome }
@@ -74,7 +74,7 @@ fn Report.details(self, rank: Int, entry: Assessment) -> Text {
 
   if entry.verdict is :no_evidence { return lines[0] + "\n   No run finished two passes." }
   for found in entry.findings.sorted_by(one => (one.role is not :obstacle(_), one.variable)) {
-    lines.append(@finding(found, written.index))
+    lines.append(@finding(found, written))
   }
 
   if written.exit_at is some(at) {
@@ -90,21 +90,28 @@ fn Report.details(self, rank: Int, entry: Assessment) -> Text {
   lines.join("\n   ")
 }
 
-fn Report.finding(self, found: Finding, index: Text?) -> List<Text> {
+fn Report.finding(self, found: Finding, written: Loop) -> List<Text> {
   variable = @program.variables[found.variable]
   name = variable.name
   (totals, copies) = targets(variable, found.role)
   sum = "sum {name}: passes only add to {totals}; keep a total on each core"
   scratch = @scratch(name, copies, found.usage)
   match found.role {
-    :counter => [
-      "counter {name}: it moves equally in every pass; work it out from the pass's number",
-    ]
+    :counter => counter_advice(name, written.counters[found.variable])
     :sum => [sum]
     :scratch => scratch
     :sum_and_scratch => [sum] + scratch
-    :obstacle(kind) => @obstacle(found, kind, index)
+    :obstacle(kind) => @obstacle(found, kind, written.index)
   }
+}
+
+fn counter_advice(name: Str, step: F64) -> List<Text> {
+  advice = "counter {name}: it moves equally in every pass; work it out from the pass's number"
+  if step.is_finite() and step.floor() == step { return [advice] }
+  [
+    advice,
+    "  its step isn't whole, so that can round differently; check any test or index that uses it",
+  ]
 }
 
 fn Report.scratch(self, name: Str, cells: Str, usage: Usage) -> List<Text> {

@@ -67,7 +67,7 @@ pub fn Watcher.new(program: Program, cores: Cores) -> Watcher {
     cores,
     schedules: List.filled(max_loop_depth, Schedule(cores)),
     cells: List.filled(program.memory_size, Cell {}),
-    loops: program.loops.map(written => Evidence { even_counters: written.counters }),
+    loops: program.loops.map(written => Evidence { even_counters: written.counters.keys() }),
     additions: List.filled(program.variables.size, 0),
     sites: program.sites.map(site => {
       variable = program.variables[site.variable]
