@@ -1,27 +1,7 @@
 # Notes
 
 ## Open questions about the spec
-- **What form does the model come in?** The spec gives none. The scout reads a small language of its
-  own and compiles it for the invented machine, so a model in Fortran or C has to be ported first.
-- **Is a running minimum, maximum or product a "sum"?** Taken as no. The spec excuses only sums and
-  counters, so these are obstacles, though they could be spread in the same way.
-- **Is a `break` an obstacle?** Taken as no, since an obstacle has to cite two accesses. A loop whose
-  end isn't known when it starts is at best "safe with changes", and the report says why.
-- **Is an array scratch if only some of its cells are?** Taken as no, since the advice is to give each
-  pass its own. If other cells bring values into the loop or take results out, it's an obstacle, though
-  splitting the array would remove it. Cells that are sums don't count.
-- **Is an array a sum if a pass looks at a subtotal of its own in it?** Taken as no, for the same reason.
-  `q[i] += x  q[n] += q[i]` is blocked, though only `q[n]` is shared. Judging each cell by itself would
-  free the loop, and take more memory for every cell.
-- **Is `t += 0.1` a "simple counter"?** Taken as yes, though its steps round. `while t < 1 { t += 0.1 }`
-  makes 11 passes, and 10 once `t` is worked out from the pass's number. Allowing only whole steps
-  would be exact, and would block any loop that reads such a clock.
-- **Should a variable's obstacles all be shown?** Only the hardest kind is. `a[i] = a[i - 8] + a[i + 1]`
-  is cited at distance 8, and its overwritten read at distance 1 isn't mentioned.
-- **Is declaring an array work?** It's one step whatever its size, so `var w[1e6]` in a loop adds almost
-  nothing to its gain or toward `--max-steps`. A step for each cell would rank such a loop higher, but
-  large arrays could then use up `--max-steps` before any loop ran.
-- **Should memory have a limit?** It has none, so a huge array takes all that there is.
+None.
 
 ## Rules that must always hold
 1. A loop is never called safe if one pass reads another's result, apart from the sums and counters
@@ -41,13 +21,24 @@
 7. A counter whose step isn't whole is never listed without the warning about rounding.
 
 ## Other rules
+- A model is written in the scout's own language, so one in Fortran or C has to be ported first.
+- A running minimum, maximum or product is an obstacle, and not a sum.
+- A `break` isn't an obstacle. A loop whose end isn't known when it starts is at best "safe with
+  changes", and the report says why.
+- An array isn't scratch if some of its cells bring values into the loop or take results out. Cells
+  that are sums don't count.
+- An array isn't a sum if a pass looks at a subtotal of its own in it. `q[i] += x  q[n] += q[i]` is
+  blocked, though only `q[n]` is shared.
+- Declaring an array is one step whatever its size, both for the gain and for `--max-steps`.
+- Memory has no limit, so a huge array takes all that there is.
 - Safe loops rank above all others, whose gain isn't possible yet. Ties keep the source's order.
 - Gain counts every machine step alike, and takes cores to cost nothing to start. The gains of loops
   that nest don't add up.
 - A loop in a function has one verdict for all its callers, and one blocked run blocks it.
 - A variable that's declared in a loop or a function is new each time, so passes don't share it.
 - A variable has at most one obstacle in a loop. Reading another pass's result comes first, then a
-  total that's also read or set, an overwritten read, and two writes.
+  total that's also read or set, an overwritten read, and two writes. `a[i] = a[i - 8] + a[i + 1]` is
+  cited at distance 8, and its overwritten read at distance 1 isn't mentioned.
 - A `while` loop's test belongs to the pass that it begins, so an obstacle may cite the closing test
   as one pass more than the loop made.
 - A count that only some passes step is listed as a sum if no pass reads it, and is an obstacle if
