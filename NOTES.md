@@ -4,8 +4,8 @@
 None.
 
 ## Rules that must always hold
-1. A loop is never called safe if one pass reads another's result, apart from the sums and counters
-   that the report lists for it.
+1. A loop is never called safe if one pass reads another's result, apart from the sums, counters,
+   maxima, minima and products that the report lists for it.
 2. Every obstacle cites two accesses that really happened, to one cell, and their true distance in
    passes.
 3. A dependency is charged to the one loop in which its accesses fall in different passes of the
@@ -19,10 +19,20 @@ None.
 6. Every report says that its evidence covers only this run, and a loop that never made two passes
    is never called safe.
 7. A counter whose step isn't whole is never listed without the warning about rounding.
+8. However a safe loop's passes are shared among cores, following the advice gives the same maxima,
+   minima and companions, ties included, and the same products apart from rounding and overflow.
 
 ## Other rules
 - A model is written in the scout's own language, so one in Fortran or C has to be ported first.
-- A running minimum, maximum or product is an obstacle, and not a sum.
+- An `if` with an empty `else` isn't an update, and nor is an `else if`. One inside an `else { }` can be.
+- `m = x % 3 * m` is a product. `m = m * x % 3` and `m = -m * x` aren't, and nor is anything that has `m`
+  as a factor of a divisor, such as `m = x / (y / m)` or `m /= m`. `m /= m + 1` is one, with another use.
+- If an update has `m` twice, as in `m = max(m, m)`, the second is the other use.
+- An update by an `if` has run once its test has, even if its block never did.
+- A block may set a companion twice. `at = at + 1` reads it, which is another use. Declaring it isn't one.
+- An `if` whose companion has another use isn't an update, so it doesn't count as the "other update" that
+  spoils a second `if`. Two that are otherwise sound, and both have companions, spoil each other.
+- For a maximum or a minimum, 0 and -0 are the same value.
 - A `break` isn't an obstacle. A loop whose end isn't known when it starts is at best "safe with
   changes", and the report says why.
 - An array isn't scratch if some of its cells bring values into the loop or take results out. Cells
@@ -52,7 +62,7 @@ None.
 - A variable isn't scratch if any run of the loop reads its value from before that run.
 - `a[f(i)] = a[f(i)] + 1` isn't a sum if `f` is the model's own function, but `a[f(i)] += 1` is. Nor
   is `s = s + f()`, if `f` can write `s`, or an addition in two statements, as in `let t = s + x  s = t`.
-- `s += f()` and its like read `s` after the call.
+- `s += f()` and its like read `s` after the call, so no call keeps `m *= f()` from being an update.
 - A loop that can print is at best "safe with changes".
 - `%` takes the sign of its divisor. Dividing by 0 gives an infinity or NaN, and isn't a mistake.
 - A line ends with LF, CR LF or CR. Columns count characters, and not a byte-order mark.
