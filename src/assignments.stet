@@ -15,6 +15,7 @@ fn Compiler.assign(edit self, target: Reference, value: Expression) {
 
   from = @expression(value)
   @store(from, place)
+  @note_assignment(target, value)
 }
 
 fn Compiler.update(edit self, target: Reference, change: Link) {
@@ -28,6 +29,7 @@ fn Compiler.update(edit self, target: Reference, change: Link) {
   before = @load(place)
   after = @binary(change.operator, before, operand)
   @store(after, place)
+  @note_scaling(target, change)
 }
 
 fn Compiler.store(edit self, from: Register, place: Place) {

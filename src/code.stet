@@ -49,6 +49,15 @@ pub type Instruction =
 // A place in the source that reads or changes a variable.
 pub data Site { variable: VariableId, at: Size }
 
+pub table Reduction | verb: Str {
+  maximum           | "raise"
+  minimum           | "lower"
+  product           | "scale"
+}
+
+// A statement that only raises, lowers or scales a cell, and the sites at which it does so.
+pub data Update { kind: Reduction, load: SiteId, store: SiteId }
+
 pub data Variable {
   name: Text,
   base: Address,
@@ -73,7 +82,8 @@ pub data Program {
   instructions: List<Instruction> = [],
   registers: List<F64> = [],  // What each holds at the start.
   variables: List<Variable> = [],
-  sites: List<Site> = [],
+  sites: List<Site> = [],                // In the source's order.
+  updates: Map<SiteId, Update> = Map(),  // By the site of each one's load.
   loops: List<Loop> = [],
   printed_lines: List<List<Printed>> = [],
   memory_size: u32 = 0,

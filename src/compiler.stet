@@ -1,11 +1,11 @@
 // Turns a model's source into a program for the machine. It doesn't optimize accesses away, since
 // that could hide a dependency.
-part assignments, control, expressions
+part assignments, control, expressions, updates
 
 import ./arithmetic { Binary, Unary, whole }
 import ./code {
-  IndexPair, Instruction, Label, Loop, LoopId, Place, Printed, Program, Register, Site, SiteId,
-  Variable, VariableId, max_loop_depth, max_sites,
+  IndexPair, Instruction, Label, Loop, LoopId, Place, Printed, Program, Reduction, Register, Site,
+  SiteId, Update, Variable, VariableId, max_loop_depth, max_sites,
 }
 import ./parser
 import ./syntax { Branch, Call, Expression, Link, Mistake, Name, PrintItem, Reference, Statement }

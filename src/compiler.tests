@@ -176,3 +176,49 @@ test "a loop's counters are the scalars that it only steps by one constant" {
   expect counters_of(each("k += i", "k += 1 k += 2", "k += 1 bump()", "a[0] += 1", "var n n += 1"))
     .is_empty()
 }
+
+// Lists the kinds of the updates that a statement has.
+fn updates_in(statement: Str) -> Text {
+  compile(preamble + statement).updates.map((_, update) => update.kind.name).join(" ")
+}
+
+test "a maximum or a minimum is recognized in either order, and nested" {
+  (function, kind) = each(("max", "maximum"), ("min", "minimum"))
+  statement = each(
+    "s = F(s, k)",
+    "s = F(k, (s))",
+    "s = F(k, F(s, 2))",
+    "s = F(F(1, F(k, s)), pure())",
+    "a[k + 1] = F(a[k + 1], s)",
+  )
+  expect updates_in(statement.replace("F", function)) == kind
+}
+
+test "but not if anything else is done to its old value" {
+  expect updates_in(each("s = max(s, k) + 1", "s = max(s + 1, k)", "s = max(abs(s), k)")) == ""
+  expect updates_in(each("s = min(max(s, 0), 1)", "s = pow(s, 2)", "a[0] = max(a[1], k)")) == ""
+}
+
+test "a product is recognized however it's grouped" {
+  expect updates_in(each("s *= k", "s /= k + 1", "s = s * k", "s = k * s / 2")) == "product"
+  expect updates_in(each("s = 4 * (s / 2)", "s = 1 / k * (2 * (s))", "s = k % 3 * s")) == "product"
+  expect updates_in(each("s = s", "s = s * k + 1", "s = s * k % 3", "s = s % 3 * k")) == ""
+  expect updates_in(each("s = k % s * 2", "s = (s + 1) * k", "s = -s * k", "s = s * 2 < 1")) == ""
+}
+
+test "a product never divides by its target" {
+  expect updates_in(each("s = 2 / s", "s = 2 / (k * s)", "s = 2 / (k / s)", "s /= s")) == ""
+  expect updates_in(each("s /= s + 1", "a[0] /= a[1]")) == "product"
+}
+
+test "the calls that spoil a sum spoil an update" {
+  expect updates_in(each("s = max(s, bump())", "a[k] = a[k] * bump()")) == ""
+  expect updates_in("a[pure()] = min(a[pure()], 1)") == ""
+  expect updates_in(each("s *= bump()", "a[pure()] /= 2", "a[0] = a[0] * bump()")) == "product"
+}
+
+test "sites are numbered in the source's order" (batch: u32) {
+  for source in models_in(batch) {
+    expect compile(source).sites.map(site => site.at).is_sorted()
+  }
+}

@@ -46,8 +46,7 @@ pub type Action =
 pub fn Expression.is_like(self, other: Expression) -> Bool {
   match self {
     :number(a) => other is :number(b) and a == b
-    :reference(a) =>
-      other is :reference(b) and a.name.text == b.name.text and are_alike(a.indexes, b.indexes)
+    :reference(a) => other is :reference(b) and a.is_like(b)
     :call(a) =>
       other is :call(b) and a.name.text == b.name.text and are_alike(a.arguments, b.arguments)
     :unary(operator, a) =>
@@ -63,6 +62,10 @@ pub fn Expression.is_like(self, other: Expression) -> Bool {
     :all_of(a) => other is :all_of(b) and are_alike(a, b)
     :any_of(a) => other is :any_of(b) and are_alike(a, b)
   }
+}
+
+pub fn Reference.is_like(self, other: Reference) -> Bool {
+  @name.text == other.name.text and are_alike(@indexes, other.indexes)
 }
 
 fn are_alike(a: [Expression], b: [Expression]) -> Bool {
