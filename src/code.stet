@@ -64,6 +64,7 @@ pub data Variable {
   size: u32,
   extents: List<u32> = [],
   is_added_to: Bool = false,  // Is it the target of any `accumulate`?
+  is_updated: Bool = false,   // Does any update set it?
 }
 
 pub data Loop {

@@ -89,6 +89,9 @@ pub fn Usage.is_shared(self) -> Bool {
   @has(:flow) or @has(:sum) or @has(:anti) or @has(:output)
 }
 
+// The sites that ran in a loop, for each variable that some update in the model sets.
+pub type Uses = Map<VariableId, Set<SiteId>>
+
 // This covers all the runs of a loop, from wherever its function was called.
 pub data Evidence {
   runs: Int = 0,
@@ -97,6 +100,7 @@ pub data Evidence {
   steps: Int = 0,              // This includes inner loops and calls.
   saved_steps: Int = 0,        // What spreading every run across the cores would save.
   usages: Map<VariableId, Usage> = Map(),
+  uses: Uses = Map(),
 
   // The loop's counters that all the finished passes of a run stepped equally often, in every run.
   // A pass that left the loop stepped them no more often than that.

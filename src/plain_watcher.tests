@@ -31,6 +31,10 @@ pub fn plain_evidence(program: Program, events: [Event]) -> List<Evidence> {
     seen.even_counters.retain(id => run.steps_evenly(program.variables[id].base))
     for i, touch in run.touches {
       variable = program.sites[touch.access.site].variable
+      if program.variables[variable].is_updated {
+        seen.uses.get_or_insert(variable, Set()).add(touch.access.site)
+      }
+
       history = run.touches[..i].filter(other => other.cell == touch.cell)
       if plain_use(program.variables[variable], touch, history) is some(site) {
         edit usage = seen.usages.get_or_insert(variable, Usage {})

@@ -1,4 +1,4 @@
-// Gathers what tells sums and counters from other variables that passes share.
+// Gathers what tells sums, counters and reductions from other variables that passes share.
 part of watcher
 
 fn Watcher.start_tallies(self, id: LoopId) -> List<Tally> {
@@ -36,4 +36,17 @@ fn Watcher.note_plain_use(edit self, depth: Size, site: SiteId, plain: Stamp) {
     slot = @usage_slot(@runs[level].id, site)
     if @usages[slot].plain_use is none { @usages[slot].plain_use = site_of(plain) }
   }
+}
+
+inline fn Watcher.check_use(edit self, site: SiteId) {
+  if @sites[site].is_updated and @sites[site].used_in.add(InnerLoops { context: @context }) {
+    @note_use(site)
+  }
+}
+
+fn Watcher.note_use(edit self, site: SiteId) {
+  variable = @sites[site].variable
+  noted_depth = @nest.shared_depth(@sites[site].used_run)
+  @sites[site].used_run = @nest.now
+  for run in @runs[noted_depth..] { @loops[run.id].uses.get_or_insert(variable, Set()).add(site) }
 }

@@ -18,7 +18,10 @@ fn Compiler.note_scaling(edit self, target: Reference, change: Link) {
   @note_update(Update { kind: :product, load: site, store: site })
 }
 
-fn Compiler.note_update(edit self, take update: Update) { @program.updates[update.load] = update }
+fn Compiler.note_update(edit self, take update: Update) {
+  @program.variables[@program.sites[update.store].variable].is_updated = true
+  @program.updates[update.load] = update
+}
 
 fn Compiler.site_of(self, reference: Reference) -> SiteId {
   SiteId(@program.sites.partition_point(site => site.at < reference.name.at))

@@ -24,11 +24,14 @@ type Run {
 type SiteCache {
   variable: VariableId,
   may_be_scalar_sum: Bool,
+  is_updated: Bool,
   id: LoopId? = none,
   slot: Size = 0,
   plain_run: Tick = 0,  // Every open run that had begun by then has a plain use of the variable.
+  used_run: Tick = 0,   // Every open run that had begun by then has the site among its uses.
   input_of: Noted = Noted {},
   result_of: Noted = Noted {},
+  used_in: Noted = Noted {},
 }
 
 pub type Watcher {
@@ -72,7 +75,7 @@ pub fn Watcher.new(program: Program, cores: Cores) -> Watcher {
     sites: program.sites.map(site => {
       variable = program.variables[site.variable]
       may_be_scalar_sum = variable.is_added_to and variable.extents.is_empty()
-      SiteCache { variable: site.variable, may_be_scalar_sum }
+      SiteCache { variable: site.variable, may_be_scalar_sum, is_updated: variable.is_updated }
     }),
   }
 }
@@ -137,14 +140,17 @@ pub Watcher is Observer {
   fn declare(edit self, base: Address, size: u32) { @cells[base..base + size].fill(Cell {}) }
 
   fn load(edit self, address: Address, site: SiteId) {
+    @check_use(site)
     @note_read(address, pack(@nest.now, site, false))
   }
 
   fn store(edit self, address: Address, site: SiteId) {
+    @check_use(site)
     @note_write(address, pack(@nest.now, site, false))
   }
 
   fn accumulate(edit self, address: Address, site: SiteId) {
+    @check_use(site)
     @additions[@sites[site].variable] += 1
     access = pack(@nest.now, site, true)
     @note_read(address, access)

@@ -67,6 +67,19 @@ test "a variable that's declared in a pass is that pass's own" {
     == ""
 }
 
+test "a loop's uses are those that ran in it, in any run, inner loop or call" {
+  source = """
+    var x
+    fn f(shows) \{ for j in 0..2 \{ x *= 2 if shows \{ print x } } }
+    for a in 0..2 \{ f(0) }
+    for b in 0..2 \{ f(b) if b > 9 \{ x = 0 } }
+    for c in 0..0 * x \{ f(1) }
+    """
+
+  uses = watch(compiler.compile(source)).map(seen => seen.uses.get(0)?.keys() else [])
+  expect uses == [[0, 1], [0], [0, 1], []]
+}
+
 test "the stamps give just the evidence that a search of the whole trace does" (batch: u32) {
   set_time_limit(120s)
   for source in models_in(batch) {
