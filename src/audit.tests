@@ -34,6 +34,7 @@ pub fn is_shared(history: [Touch]) -> Bool {
 fn audit_roles(entry: Entry, run: Run, cell: Cell, history: [Touch]) {
   name = cell.name
   if entry.lists("counter", name) { expect follows_pass_number(history, run.passes) }
+  if entry.reduction(name) is not none { expect is_only_updated(history) }
 
   // What's said of a scalar goes for every run, even one whose passes don't share it.
   if cell.indexes.is_empty() {

@@ -134,7 +134,7 @@ test "each exit code" with scenarios {
 }
 
 test "a comment ends at a carriage return, and a byte-order mark takes no column" with scenarios {
-  with_model("\u{feff}var x for i in 0..9 \{ # doubles\rx *= 2\n}", () => {
+  with_model("\u{feff}var x for i in 0..9 \{ # flips\rx = 1 - x\n}", () => {
     stdout = run_command("model").stdout
     expect stdout.contains("blocked by x")
     expect stdout.contains("for i at 1:7:") and stdout.contains("writes x at 2:1")
@@ -445,7 +445,7 @@ fn expect_warnings(start: Str, step: Str, is_whole: Bool) {
     `t = t + d + d`,
     `advance()`,
     `for j in 0..10 { advance() }`,
-    `t += d  blocker *= t`,
+    `t += d  blocker = t - blocker`,
   ]
 
   sources: List<Text> = bodies.map(body => """
@@ -490,4 +490,57 @@ test "a step of any size can be whole, but an infinite one isn't" with scenarios
   )
 
   expect_warnings("0", step, is_whole)
+}
+
+fn expect_report(source: Str, cores: Int, expected: Str) {
+  with_model(source, () => {
+    expect run_command("model --cores {cores}") == CommandResult { stdout: expected + "\n" }
+  })
+}
+
+test "each loop is judged separately, and a blocked one lists its minimum" with scenarios {
+  source = """
+    var row
+    var best = 99
+    var cap = 99
+    var feed[4]
+    for v in 0..3 \{
+      row = 0
+      for c in 0..8 \{ row = max(row, c + v) }
+      best = min(best, row)
+      feed[v + 1] = feed[v] + row
+    }
+    for c in 0..8 \{ if c > cap \{ cap = c } }
+    print best, cap, feed[3]
+    """
+
+  expected = """
+    7 99 24
+
+    This evidence covers only this run of 209 steps.
+    Other inputs, sizes or branches may have dependencies that it didn't.
+
+    rank  loop   at     work     gain  verdict
+       1  for c  7:3   58.9%   1.76x   safe with changes
+       2  for c  11:1  15.8%   1.13x   independent
+       3  for v  5:1   78.0%  (2.09x)  blocked by feed
+
+    Gain is how much the whole model could speed up, with that loop on 4 cores.
+    It's in parentheses if the loop isn't known to be safe. Work includes inner loops.
+
+    1. for c at 7:3: safe with changes (24 passes in 3 runs)
+       maximum row: passes only raise it; keep a maximum on each core
+
+    2. for c at 11:1: independent (8 passes in 1 run)
+
+    3. for v at 5:1: blocked (3 passes in 1 run)
+       obstacle feed: a pass reads what an earlier pass wrote
+         pass 1 (v = 0) writes feed[1] at 9:3
+         pass 2 (v = 1) reads feed[1] at 9:17
+         distance 1 pass, in run 1; the nearest of 2 seen
+       scratch row: passes write it before any read; give each a copy
+       minimum best: passes only lower it; keep a minimum on each core
+    """
+
+  expect_report(source, 4, expected)
 }

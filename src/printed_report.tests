@@ -1,4 +1,5 @@
 // Reads a report back from its text, so that tests judge what an engineer would see.
+import ./code { Reduction }
 
 // A line such as `sum total: passes only add to it`, and the lines that are indented below it.
 pub data Item { role: Text, name: Text, words: Text, details: List<Text> }
@@ -25,6 +26,10 @@ fn Entry.names(self, role: Str) -> List<Text> {
 
 pub fn Entry.lists(self, role: Str, name: Str) -> Bool {
   @items.any(item => item.role == role and item.name == name)
+}
+
+pub fn Entry.reduction(self, name: Str) -> Reduction? {
+  Reduction.all.first_where(kind => @lists(kind.name, name))
 }
 
 pub fn Entry.is_read_afterward(self, name: Str) -> Bool {
@@ -65,7 +70,7 @@ fn read_entry(source: Str, row: Str, paragraph: Str) -> Entry {
     verdict: between(heading, ": ", " ("),
     passes: number(between(heading, "(", " pass")),
     runs: number(between(heading, " in ", " run")),
-    items: items.filter(item => item.role[..] is "sum" | "counter" | "scratch" | "obstacle"),
+    items: items.filter(item => item.role[..] is not "exit" | "print"),
     has_exit: items.any(item => item.role == "exit"),
     prints: items.any(item => item.role == "print"),
   }

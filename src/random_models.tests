@@ -8,6 +8,8 @@ type Form =
   | add
   | nearly_add
   | scale
+  | raise
+  | lower
   | step
   | step_and_read
   | read
@@ -96,6 +98,8 @@ fn Author.simple_statement(edit self) -> Text {
       "{cell} = {cell} * -1",
     ])
     :scale => @pick(["{cell} *= {@value()} % 3 - 1", "{cell} *= -1", "{cell} /= -1"])
+    :raise => @extreme("max", cell, term)
+    :lower => @extreme("min", cell, term)
     :step => @step(cell)
     :step_and_read => @pick(["{@step(scalar)} {@read(scalar)}", "{@read(scalar)} {@step(scalar)}"])
     :read => @read(cell)
@@ -123,6 +127,13 @@ fn Author.addition(edit self, cell: Str, term: Str) -> Text {
     "{cell} = {cell} - {term} + 1",
     "{cell} = {term} + {cell}",
     "{cell} = {term} + ({cell} - 1)",
+  ])
+}
+
+fn Author.extreme(edit self, function: Str, cell: Str, term: Str) -> Text {
+  @pick([
+    "{cell} = {function}({cell}, {term})",
+    "{cell} = {function}({term}, {function}(3, {cell}))",
   ])
 }
 

@@ -101,6 +101,9 @@ fn Report.finding(self, found: Finding, written: Loop) -> List<Text> {
     :sum => [sum]
     :scratch => scratch
     :sum_and_scratch => [sum] + scratch
+    :reduction(kind) => [
+      "{kind.name} {name}: passes only {kind.verb} {totals}; keep a {kind.name} on each core",
+    ]
     :obstacle(kind) => @obstacle(found, kind, written.index)
   }
 }
@@ -121,7 +124,7 @@ fn Report.scratch(self, name: Str, cells: Str, usage: Usage) -> List<Text> {
   [advice, "  the model was stopped, so check whether it reads this after the loop"]
 }
 
-// Words the part of a variable that's a sum, and the part that's scratch.
+// Words the part of a variable that's a sum or a reduction, and the part that's scratch.
 fn targets(variable: Variable, role: Role) -> (Text, Text) {
   if variable.extents.is_empty() { return ("it", "it") }
   if role is :sum_and_scratch { return ("some of its cells", "the other cells they use") }

@@ -1,8 +1,9 @@
 // Decides what the evidence means: which shared variables are harmless, and which block a loop.
 part verdict_rules
 
-import ./code { Loop, LoopId, Program, Variable, VariableId }
+import ./code { Loop, LoopId, Program, Reduction, Variable, VariableId }
 import ./evidence { Crossings, DependencyKind, Evidence, Usage }
+import ./reductions { updating }
 
 pub table Verdict   | words: Str          | is_safe: Bool {
   independent       | "independent"       | true
@@ -16,6 +17,7 @@ pub type Role =
   | sum
   | scratch
   | sum_and_scratch  // An array has some cells of each.
+  | reduction(Reduction)
   | obstacle(DependencyKind)
 
 pub data Finding { variable: VariableId, role: Role, usage: Usage }
@@ -48,8 +50,7 @@ fn assess(program: Program, id: LoopId, evidence: Evidence) -> Assessment {
   var findings = List<Finding>()
   for variable, usage in evidence.usages {
     if usage.is_shared() {
-      role = role_of(program.variables[variable], usage, evidence.even_counters.has(variable))
-      findings.push(Finding { variable, role, usage })
+      findings.push(finding_on(program, evidence, variable, usage))
     }
   }
 
@@ -69,6 +70,16 @@ fn verdict_on(written: Loop, findings: [Finding], has_repeated: Bool) -> Verdict
   } else {
     :safe_with_changes
   }
+}
+
+// Only what would otherwise be an obstacle can be a reduction.
+fn finding_on(program: Program, evidence: Evidence, variable: VariableId, usage: Usage) -> Finding {
+  role = role_of(program.variables[variable], usage, evidence.even_counters.has(variable))
+  found = Finding { variable, role, usage }
+  if role is not :obstacle(_) { return found }
+  updated = updating(program, evidence.uses, variable) else return found
+  if updated.other_use is not none { return found }
+  Finding { ..found, role: :reduction(updated.first.kind) }
 }
 
 // If a variable has several kinds of obstacle, this gives the one that's hardest to remove.

@@ -36,7 +36,7 @@ test "a total that a pass looks at or resets isn't a sum" {
   expect body(`s += a[i] b[i] = s`) == "blocked, s obstacle(sum)"
   expect body(`b[i] = s s += a[i]`) == "blocked, s obstacle(flow)"
   expect body(`s += s`) == "blocked, s obstacle(flow)"
-  expect body(`s = max(s, a[i])`) == "blocked, s obstacle(flow)"
+  expect body(`s = max(s, a[i]) + 1`) == "blocked, s obstacle(flow)"
   expect body(`s += a[i] if i == 8 { s = 0 }`) == "blocked, s obstacle(sum)"
   expect body(`if i == 0 { s = 0 } s += a[i]`) == "blocked, s obstacle(sum)"
 }
@@ -51,6 +51,25 @@ test "nor is a scalar that another run of the loop looks at or sets" {
 test "nor is an array, if a run adds to any of its cells and also reads or sets that one" {
   expect body(each(`a[i] += b[i] a[20] += a[i]`, `a[0] = 0 a[0] += i a[20] += a[0]`))
     == "blocked, a obstacle(sum)"
+}
+
+test "maxima, minima and products" {
+  expect body(`s = max(s, a[i])`) == "safe with changes, s reduction(maximum)"
+  expect body(`a[i % 3] = min(b[i], a[i % 3])`) == "safe with changes, a reduction(minimum)"
+  expect body(`s *= 2 for j in 0..i { s = s / 3 }`) == "safe with changes, s reduction(product)"
+  expect body(each(`a[i] *= 2`, `var own own = max(own, i)`)) == "independent"
+}
+
+test "any other use that ran, on any cell, keeps an obstacle" {
+  other = each(`t = a[9]`, `a[9] = 0`, `a[9] += 1`, `a[9] *= 2`, `a[0] = max(a[0], a[9])`)
+  raising = "a[0] = max(a[0], i) if i == WHEN \{ {other} }"
+  expect body(raising.replace("WHEN", "8")) == "blocked, a obstacle(flow)"
+  expect body(raising.replace("WHEN", "9")) == "safe with changes, a reduction(maximum)"
+}
+
+test "a `while` loop's test is in the loop, but a `for` loop's bounds aren't" {
+  expect judged(`s = 1 while s < 9 { s *= 2 }`) == "blocked, s obstacle(flow)"
+  expect judged(`for i in s..s + 9 { s *= 2 }`) == "safe with changes, s reduction(product)"
 }
 
 test "a counter may step by a fraction, though its steps round" {
@@ -146,7 +165,7 @@ test "one bad run of a loop blocks it" {
 
 test "safe loops are ranked by gain, and then the rest" {
   scouted =
-    scout(`var x for i in 0..9 {} for i in 0..999 { x *= 2 } for i in 0..99 {} for i in 0..9 {}`)
+    scout(`var x for i in 0..9 {} for i in 0..999 { x = 1 - x } for i in 0..99 {} for i in 0..9 {}`)
   expect scouted.ranking.map(entry => entry.id) == [2, 0, 3, 1]
 }
 
@@ -160,6 +179,7 @@ test "the random models have every kind of finding" {
   }
 
   for role in [Role.counter, :sum, :scratch, :sum_and_scratch] { expect seen.has((role, true)) }
+  for kind in Reduction.all { expect seen.has((:reduction(kind), true)) }
   for kind in DependencyKind.all { expect seen.has((:obstacle(kind), false)) }
 }
 

@@ -38,11 +38,11 @@ expect_text out 'for last at 33:1: blocked'
 # The last site that a stamp can name is cited, and one more is refused.
 {
   echo 'var x'
-  seq 1048575 | sed 's/.*/x = 1/'
-  echo 'for i in 0..2 { x *= 2 }'
+  seq 1048574 | sed 's/.*/x = 1/'
+  echo 'for i in 0..2 { let y = x  x *= 2 }'
 } > model
 "$PROGRAM" model > out
-expect_text out 'pass 1 (i = 0) writes x at 1048577:17'
+expect_text out 'pass 1 (i = 0) writes x at 1048576:28'
 
 echo 'x = 1' >> model
 code=0
