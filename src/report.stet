@@ -152,6 +152,11 @@ fn Report.obstacle(self, found: Finding, kind: DependencyKind, index: Text?) -> 
   ]
 
   if @remark(found, kind) is some(remark) { lines.push("  " + remark) }
+  if found.near_miss is some(miss) {
+    place = @site_position(miss.other_use)
+    lines.push("  it isn't a {miss.kind.name}: the loop also uses it at {place}")
+  }
+
   lines
 }
 

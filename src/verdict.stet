@@ -1,7 +1,7 @@
 // Decides what the evidence means: which shared variables are harmless, and which block a loop.
 part verdict_rules
 
-import ./code { Loop, LoopId, Program, Reduction, Variable, VariableId }
+import ./code { Loop, LoopId, Program, Reduction, SiteId, Variable, VariableId }
 import ./evidence { Crossings, DependencyKind, Evidence, Usage }
 import ./reductions { updating }
 
@@ -20,7 +20,10 @@ pub type Role =
   | reduction(Reduction)
   | obstacle(DependencyKind)
 
-pub data Finding { variable: VariableId, role: Role, usage: Usage }
+// What a scalar that the loop updates would be, if it weren't for another use.
+pub data NearMiss { kind: Reduction, other_use: SiteId }
+
+pub data Finding { variable: VariableId, role: Role, usage: Usage, near_miss: NearMiss? = none }
 
 pub data Assessment { id: LoopId, verdict: Verdict, findings: List<Finding>, evidence: Evidence }
 
@@ -78,8 +81,10 @@ fn finding_on(program: Program, evidence: Evidence, variable: VariableId, usage:
   found = Finding { variable, role, usage }
   if role is not :obstacle(_) { return found }
   updated = updating(program, evidence.uses, variable) else return found
-  if updated.other_use is not none { return found }
-  Finding { ..found, role: :reduction(updated.first.kind) }
+  kind = updated.first.kind
+  other_use = updated.other_use else return Finding { ..found, role: :reduction(kind) }
+  if not program.variables[variable].extents.is_empty() { return found }
+  Finding { ..found, near_miss: NearMiss { kind, other_use } }
 }
 
 // If a variable has several kinds of obstacle, this gives the one that's hardest to remove.
