@@ -34,7 +34,9 @@ pub fn is_shared(history: [Touch]) -> Bool {
 fn audit_roles(entry: Entry, run: Run, cell: Cell, history: [Touch]) {
   name = cell.name
   if entry.lists("counter", name) { expect follows_pass_number(history, run.passes) }
-  if entry.reduction(name) is not none { expect is_only_updated(history) }
+  if entry.lists("product", name) { expect is_only_updated(history) }
+  if entry.lists("maximum", name) { expect only_moves(history, (from, to) => from <= to) }
+  if entry.lists("minimum", name) { expect only_moves(history, (from, to) => from >= to) }
 
   // What's said of a scalar goes for every run, even one whose passes don't share it.
   if cell.indexes.is_empty() {
@@ -68,6 +70,15 @@ pub fn value_before(history: [Touch], pass: Int) -> F64 {
 fn is_only_updated(history: [Touch]) -> Bool {
   history.chunks(2).all(pair => {
     pair is [first, second] and not first.writes and second.writes and first.pass == second.pass
+  })
+}
+
+// An `if` may read the cell and leave it alone, but each write has to follow a read in its pass.
+fn only_moves(history: [Touch], is_allowed: fn(F64, F64) -> Bool) -> Bool {
+  history.chunks_by(touch => touch.pass).all(pass => {
+    not pass[0].writes and every i in 1..pass.size {
+      not (pass[i - 1].writes and pass[i].writes) and is_allowed(pass[i - 1].value, pass[i].value)
+    }
   })
 }
 

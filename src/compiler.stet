@@ -74,7 +74,10 @@ fn Compiler.statement(edit self, statement: Statement) {
     :variable(name, extents, initial) => @declare(name, extents, initial)
     :assign(target, value) => @assign(target, value)
     :update(target, change) => @update(target, change)
-    :choose(branches, otherwise) => @choose(branches, otherwise)
+    :choose(branches, otherwise) => {
+      @choose(branches, otherwise else [])
+      if branches is [only] and otherwise is none { @note_comparison(only) }
+    }
     :print(items) => @print(items)
     :for_loop(index, from, to, body) => @for_loop(at, index, from, to, body)
     :while_loop(branch) => @while_loop(at, branch)

@@ -199,6 +199,37 @@ test "but not if anything else is done to its old value" {
   expect updates_in(each("s = min(max(s, 0), 1)", "s = pow(s, 2)", "a[0] = max(a[1], k)")) == ""
 }
 
+test "an `if` is an update with any order of comparison, and its target on either side" {
+  or_equal = each("", "=")
+  raises = each("abs(k) >{or_equal} a[s]", "(a[s] <{or_equal} (abs(k)))")
+  lowers = each("abs(k) <{or_equal} a[s]", "a[s] >{or_equal} abs(k)")
+  expect updates_in("if {raises} \{ a[s] = abs(k) } if {lowers} \{ a[s] = abs(k) }")
+    == "maximum minimum"
+  expect updates_in(`if s > k { k = s } if s > k { s = k }`) == "maximum minimum"
+  expect updates_in(`if k { } else { if k > s { s = k } }`) == "maximum"
+}
+
+test "but not if it tests, does or calls anything more" {
+  statement = each(
+    `if k != s { s = k }`,
+    `if k > s and k { s = k }`,
+    `if not k <= s { s = k }`,
+    `if k > s + 0 { s = k }`,
+    `if k + 1 > s { s = 1 + k }`,
+    `if k > a[0] { a[1] = k }`,
+    `if k > s { }`,
+    `if k > s { s = k  s = k }`,
+    `if k > s { s = k  print k }`,
+    `if k > s { s = k } else { }`,
+    `if k > s { s = k } else if k { }`,
+    `if k { } else if k > s { s = k }`,
+    `if abs(pure()) > s { s = abs(pure()) }`,
+    `if k > a[pure()] { a[pure()] = k }`,
+  )
+
+  expect updates_in(statement) == ""
+}
+
 test "a product is recognized however it's grouped" {
   expect updates_in(each("s *= k", "s /= k + 1", "s = s * k", "s = k * s / 2")) == "product"
   expect updates_in(each("s = 4 * (s / 2)", "s = 1 / k * (2 * (s))", "s = k % 3 * s")) == "product"

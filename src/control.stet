@@ -124,7 +124,8 @@ fn always_returns_value(body: [Statement]) -> Bool {
   body.any(statement => match statement.action {
     :leave_function(value) => value is not none
     :choose(branches, otherwise) => {
-      branches.all(branch => always_returns_value(branch.body)) and always_returns_value(otherwise)
+      branches.all(branch => always_returns_value(branch.body))
+        and always_returns_value(otherwise else [])
     }
     else => false
   })
@@ -134,7 +135,7 @@ fn has_bare_return(body: [Statement]) -> Bool {
   body.any(statement => match statement.action {
     :leave_function(value) => value is none
     :choose(branches, otherwise) => {
-      branches.any(branch => has_bare_return(branch.body)) or has_bare_return(otherwise)
+      branches.any(branch => has_bare_return(branch.body)) or has_bare_return(otherwise else [])
     }
     :for_loop(_, _, _, inner) => has_bare_return(inner)
     :while_loop(branch) => has_bare_return(branch.body)

@@ -93,7 +93,7 @@ fn Interpreter.statement(edit self, statement: Statement) -> Flow {
         if @holds(branch.condition) { return @block(branch.body) }
       }
 
-      return @block(otherwise)
+      return @block(otherwise else [])
     }
     :for_loop(index, from, to, body) => {
       first = @whole(from)

@@ -716,3 +716,47 @@ test "a near miss comes after an obstacle's other remark" with scenarios {
     ]
   })
 }
+
+test "updates of one kind may take any form, and be in calls" with scenarios {
+  source = """
+    var left = 1
+    var total
+    var hi
+    var lo = 99
+    var ratio = 3
+    fn note(x) \{ hi = max(x, max(hi, 2 * x)) }
+    for i in 0..12 \{
+      left *= 2
+      if i % 3 == 0 \{ left /= 4 }
+      ratio = 4 * (ratio / 2)
+      total += i
+      note(i)
+      if hi < i * i \{ hi = i * i }
+      if abs(i - 5) < lo \{ lo = abs(i - 5) }
+      if i > 99 \{ total += lo }
+    }
+    print left, total, hi, lo, ratio
+    """
+
+  expected = """
+    16 66 121 0 12288
+
+    This evidence covers only this run of 455 steps.
+    Other inputs, sizes or branches may have dependencies that it didn't.
+
+    rank  loop   at    work    gain  verdict
+       1  for i  7:1  96.7%  3.61x   safe with changes
+
+    Gain is how much the whole model could speed up, with that loop on 4 cores.
+    It's in parentheses if the loop isn't known to be safe. Work includes inner loops.
+
+    1. for i at 7:1: safe with changes (12 passes in 1 run)
+       product left: passes only scale it; keep a product on each core
+       sum total: passes only add to it; keep a total on each core
+       maximum hi: passes only raise it; keep a maximum on each core
+       minimum lo: passes only lower it; keep a minimum on each core
+       product ratio: passes only scale it; keep a product on each core
+    """
+
+  expect_report(source, 4, expected)
+}

@@ -115,7 +115,7 @@ fn parse_choice(edit input: Scanner) -> Action {
     branches.push(parse_branch(edit input))
   }
 
-  :choose(branches, [])
+  :choose(branches, none)
 }
 
 fn parse_branch(edit input: Scanner) -> Branch {

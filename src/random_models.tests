@@ -98,8 +98,8 @@ fn Author.simple_statement(edit self) -> Text {
       "{cell} = {cell} * -1",
     ])
     :scale => @pick(["{cell} *= {@value()} % 3 - 1", "{cell} *= -1", "{cell} /= -1"])
-    :raise => @extreme("max", cell, term)
-    :lower => @extreme("min", cell, term)
+    :raise => @extreme("max", ">", cell, term)
+    :lower => @extreme("min", "<", cell, term)
     :step => @step(cell)
     :step_and_read => @pick(["{@step(scalar)} {@read(scalar)}", "{@read(scalar)} {@step(scalar)}"])
     :read => @read(cell)
@@ -130,10 +130,11 @@ fn Author.addition(edit self, cell: Str, term: Str) -> Text {
   ])
 }
 
-fn Author.extreme(edit self, function: Str, cell: Str, term: Str) -> Text {
+fn Author.extreme(edit self, function: Str, beats: Str, cell: Str, term: Str) -> Text {
   @pick([
     "{cell} = {function}({cell}, {term})",
     "{cell} = {function}({term}, {function}(3, {cell}))",
+    "if {term} {beats} {cell} \{ {cell} = {term} }",
   ])
 }
 

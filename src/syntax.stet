@@ -35,7 +35,7 @@ pub type Action =
   | assign(Reference, Expression)
   | update(Reference, Link)
   | call(Call)
-  | choose(branches: List<Branch>, otherwise: List<Statement>)
+  | choose(branches: List<Branch>, otherwise: List<Statement>?)
   | for_loop(index: Name, from: Expression, to: Expression, body: List<Statement>)
   | while_loop(Branch)
   | leave_loop

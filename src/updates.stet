@@ -18,6 +18,42 @@ fn Compiler.note_scaling(edit self, target: Reference, change: Link) {
   @note_update(Update { kind: :product, load: site, store: site })
 }
 
+// For `if x > m { m = x }` and its like. The block decides which side of the test is the target.
+fn Compiler.note_comparison(edit self, branch: Branch) {
+  :chain(left, [link]) = branch.condition else return
+  right = link.operand
+  (if_right, if_left) = match link.operator {
+    :greater | :at_least => (Reduction.maximum, Reduction.minimum)
+    :less | :at_most => (Reduction.minimum, Reduction.maximum)
+    else => return
+  }
+
+  update = @replacement(if_right, right, left, branch.body)
+    else @replacement(if_left, left, right, branch.body)
+    else return
+  @note_update(update)
+}
+
+// Returns an update if the block just sets the compared cell to its rival in the comparison.
+fn Compiler.replacement(
+  self,
+  kind: Reduction,
+  compared: Expression,
+  rival: Expression,
+  body: [Statement],
+) -> Update? {
+  :reference(cell) = compared else return none
+  [statement] = body else return none
+  :assign(target, value) = statement.action else return none
+  if not target.is_like(cell) or not value.is_like(rival) { return none }
+  if @calls_own_function(compared) or @calls_own_function(value) { return none }
+  Update { kind, load: @site_of(cell), store: @site_of(target) }
+}
+
+fn Compiler.calls_own_function(self, formula: Expression) -> Bool {
+  formula.names().any(name => @meanings.get(name) is some(:function(_)))
+}
+
 fn Compiler.note_update(edit self, take update: Update) {
   @program.variables[@program.sites[update.store].variable].is_updated = true
   @program.updates[update.load] = update
