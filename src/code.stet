@@ -55,8 +55,18 @@ pub table Reduction | verb: Str {
   product           | "scale"
 }
 
-// A statement that only raises, lowers or scales a cell, and the sites at which it does so.
-pub data Update { kind: Reduction, load: SiteId, store: SiteId }
+// Of the passes that reach the same maximum or minimum, the one whose companions are left.
+pub type Tie = earliest | latest
+
+// A statement that loads a cell, and then only raises, lowers or scales it.
+pub data Update {
+  kind: Reduction,
+  store: SiteId,
+  tie: Tie = :earliest,
+
+  // The other variables that an `if` sets, each with the sites in its block that only store to it.
+  companions: Map<VariableId, Set<SiteId>> = Map(),
+}
 
 pub data Variable {
   name: Text,
@@ -64,7 +74,7 @@ pub data Variable {
   size: u32,
   extents: List<u32> = [],
   is_added_to: Bool = false,  // Is it the target of any `accumulate`?
-  is_updated: Bool = false,   // Does any update set it?
+  is_updated: Bool = false,   // Is it the target or a companion of any update?
 }
 
 pub data Loop {

@@ -5,10 +5,12 @@ part assignments, control, expressions, updates
 import ./arithmetic { Binary, Unary, whole }
 import ./code {
   IndexPair, Instruction, Label, Loop, LoopId, Place, Printed, Program, Reduction, Register, Site,
-  SiteId, Update, Variable, VariableId, max_loop_depth, max_sites,
+  SiteId, Tie, Update, Variable, VariableId, max_loop_depth, max_sites,
 }
 import ./parser
-import ./syntax { Branch, Call, Expression, Link, Mistake, Name, PrintItem, Reference, Statement }
+import ./syntax {
+  Branch, Call, Expression, Link, Mistake, Name, PrintItem, Reference, Statement, are_alike,
+}
 
 type Meaning = value(Register) | variable(VariableId) | function(Function)
 

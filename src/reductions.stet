@@ -1,19 +1,44 @@
 // Decides whether a loop does nothing to a variable but update it, from the sites that ran there.
-import ./code { Program, SiteId, Update, VariableId }
-import ./evidence { Uses }
+// An update is named by the site of its load.
+import ./code { Program, Reduction, SiteId, Update, VariableId }
+import ./evidence { Evidence }
 
 // A variable's first update in a loop, and its first use there outside updates of that kind.
-pub data Updating { first: Update, other_use: SiteId? }
+pub data Updating { first: SiteId, kind: Reduction, other_use: SiteId? }
 
 // Returns none if the loop doesn't update the variable.
-pub fn updating(program: Program, uses: Uses, variable: VariableId) -> Updating? {
-  sites = (try uses.get(variable)).keys()
-  updates = sites.filter_map(site => program.updates.get(site))
-  first = try updates.min_by(update => update.load)
+pub fn judge(program: Program, evidence: Evidence, variable: VariableId) -> Updating? {
+  sites = (try evidence.uses.get(variable)).keys()
+  loads = updates_among(program, evidence, sites)
+  first = try loads.min()
+  kind = program.updates[first].kind
   var own_sites = Set<SiteId>()
-  for update in updates {
-    if update.kind == first.kind { own_sites.extend([update.load, update.store]) }
+  for load in loads {
+    update = program.updates[load]
+    if update.kind == kind { own_sites.extend([load, update.store]) }
   }
 
-  Updating { first, other_use: sites.filter(site => not own_sites.has(site)).min() }
+  Updating { first, kind, other_use: sites.filter(site => not own_sites.has(site)).min() }
+}
+
+// An `if` with companions is only an update if it has both them and its target to itself.
+fn updates_among(program: Program, evidence: Evidence, sites: [SiteId]) -> List<SiteId> {
+  loads = sites.filter(site => {
+    program.updates.get(site) is some(update) and owns_companions(evidence, update)
+  })
+
+  loads.filter(load => {
+    program.updates[load].companions.is_empty() or loads.all(other => other == load)
+  })
+}
+
+// A companion that passes on a result has been read, which is another use. Testing for both lets
+// the proof that no result is hidden do without trusting the list of uses.
+fn owns_companions(evidence: Evidence, update: Update) -> Bool {
+  update.companions.all((companion, stores) => {
+    has_other_use = evidence.uses.get(companion) is some(sites) and not stores.has_all(sites)
+    is_read = evidence.usages.get(companion) is some(usage)
+      and (usage.has(:flow) or usage.has(:sum) or usage.has(:anti))
+    not has_other_use and not is_read
+  })
 }

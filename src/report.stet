@@ -104,6 +104,10 @@ fn Report.finding(self, found: Finding, written: Loop) -> List<Text> {
     :reduction(kind) => [
       "{kind.name} {name}: passes only {kind.verb} {totals}; keep a {kind.name} on each core",
     ]
+    :companion(leader, tie) => {
+      goes_with = @program.variables[leader].name
+      ["companion {name}: it goes with {goes_with}; on a tie, keep the {tie.name} pass's"]
+    }
     :obstacle(kind) => @obstacle(found, kind, written.index)
   }
 }
@@ -152,8 +156,8 @@ fn Report.obstacle(self, found: Finding, kind: DependencyKind, index: Text?) -> 
   ]
 
   if @remark(found, kind) is some(remark) { lines.push("  " + remark) }
-  if found.near_miss is some(miss) {
-    place = @site_position(miss.other_use)
+  if variable.extents.is_empty() and found.updating is some(miss) and miss.other_use is some(site) {
+    place = @site_position(site)
     lines.push("  it isn't a {miss.kind.name}: the loop also uses it at {place}")
   }
 

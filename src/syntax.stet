@@ -68,7 +68,7 @@ pub fn Reference.is_like(self, other: Reference) -> Bool {
   @name.text == other.name.text and are_alike(@indexes, other.indexes)
 }
 
-fn are_alike(a: [Expression], b: [Expression]) -> Bool {
+pub fn are_alike(a: [Expression], b: [Expression]) -> Bool {
   a.size == b.size and every i in 0..a.size { a[i].is_like(b[i]) }
 }
 

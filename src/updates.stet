@@ -8,55 +8,70 @@ type Factor { reference: Reference, is_in_divisor: Bool }
 fn Compiler.note_assignment(edit self, target: Reference, value: Expression) {
   (kind, before) = reduction_of(target, value) else return
   if @may_disturb(target, value) { return }
-  @note_update(Update { kind, load: @site_of(before), store: @site_of(target) })
+  @note_update(@site_of(before), Update { kind, store: @site_of(target) })
 }
 
 // For `*=` and `/=`, which read and write at one site.
 fn Compiler.note_scaling(edit self, target: Reference, change: Link) {
   if own_factor(target, :chain(:reference(target), [change])) is none { return }
   site = @site_of(target)
-  @note_update(Update { kind: :product, load: site, store: site })
+  @note_update(site, Update { kind: :product, store: site })
 }
 
 // For `if x > m { m = x }` and its like. The block decides which side of the test is the target.
 fn Compiler.note_comparison(edit self, branch: Branch) {
   :chain(left, [link]) = branch.condition else return
-  right = link.operand
-  (if_right, if_left) = match link.operator {
-    :greater | :at_least => (Reduction.maximum, Reduction.minimum)
-    :less | :at_most => (Reduction.minimum, Reduction.maximum)
-    else => return
+  if link.operator is not :greater | :at_least | :less | :at_most { return }
+  tie = if link.operator is :greater | :less { Tie.earliest } else { Tie.latest }
+  (left_kind, right_kind) = if link.operator is :greater | :at_least {
+    (Reduction.minimum, Reduction.maximum)
+  } else {
+    (Reduction.maximum, Reduction.minimum)
   }
 
-  update = @replacement(if_right, right, left, branch.body)
-    else @replacement(if_left, left, right, branch.body)
-    else return
-  @note_update(update)
+  @note_replacement(left_kind, tie, left, link.operand, branch.body)
+  @note_replacement(right_kind, tie, link.operand, left, branch.body)
 }
 
-// Returns an update if the block just sets the compared cell to its rival in the comparison.
-fn Compiler.replacement(
-  self,
+// Notes an update if the block sets the compared cell to its rival, and otherwise only sets
+// companions.
+fn Compiler.note_replacement(
+  edit self,
   kind: Reduction,
+  tie: Tie,
   compared: Expression,
   rival: Expression,
   body: [Statement],
-) -> Update? {
-  :reference(cell) = compared else return none
-  [statement] = body else return none
-  :assign(target, value) = statement.action else return none
-  if not target.is_like(cell) or not value.is_like(rival) { return none }
-  if @calls_own_function(compared) or @calls_own_function(value) { return none }
-  Update { kind, load: @site_of(cell), store: @site_of(target) }
+) {
+  :reference(cell) = compared else return
+  var own_stores = List<SiteId>(), companions = Map<VariableId, Set<SiteId>>()
+  for statement in body {
+    :assign(target, value) = statement.action else return
+    if not are_alike(target.indexes, cell.indexes) or @calls_own_function(value) { return }
+    site = @site_of(target)
+    if target.name.text == cell.name.text {
+      if not value.is_like(rival) { return }
+      own_stores.push(site)
+    } else {
+      // An addition, such as `at = at + 1`, reads its target at the same site.
+      edit stores = companions.get_or_insert(@program.sites[site].variable, Set())
+      if term_holding(:reference(target), value) is none { stores.add(site) }
+    }
+  }
+
+  if own_stores is [store] and not @calls_own_function(compared) {
+    @note_update(@site_of(cell), Update { kind, store, tie, companions })
+  }
 }
 
 fn Compiler.calls_own_function(self, formula: Expression) -> Bool {
   formula.names().any(name => @meanings.get(name) is some(:function(_)))
 }
 
-fn Compiler.note_update(edit self, take update: Update) {
-  @program.variables[@program.sites[update.store].variable].is_updated = true
-  @program.updates[update.load] = update
+fn Compiler.note_update(edit self, load: SiteId, take update: Update) {
+  @program.variables[@program.sites[load].variable].is_updated = true
+  for companion, _ in update.companions { @program.variables[companion].is_updated = true }
+  @program.updates[load] = update
 }
 
 fn Compiler.site_of(self, reference: Reference) -> SiteId {

@@ -1,9 +1,9 @@
 // Decides what the evidence means: which shared variables are harmless, and which block a loop.
 part verdict_rules
 
-import ./code { Loop, LoopId, Program, Reduction, SiteId, Variable, VariableId }
+import ./code { Loop, LoopId, Program, Reduction, Tie, Variable, VariableId }
 import ./evidence { Crossings, DependencyKind, Evidence, Usage }
-import ./reductions { updating }
+import ./reductions { Updating }
 
 pub table Verdict   | words: Str          | is_safe: Bool {
   independent       | "independent"       | true
@@ -18,12 +18,10 @@ pub type Role =
   | scratch
   | sum_and_scratch  // An array has some cells of each.
   | reduction(Reduction)
+  | companion(leader: VariableId, tie: Tie)
   | obstacle(DependencyKind)
 
-// What a scalar that the loop updates would be, if it weren't for another use.
-pub data NearMiss { kind: Reduction, other_use: SiteId }
-
-pub data Finding { variable: VariableId, role: Role, usage: Usage, near_miss: NearMiss? = none }
+pub data Finding { variable: VariableId, role: Role, usage: Usage, updating: Updating? = none }
 
 pub data Assessment { id: LoopId, verdict: Verdict, findings: List<Finding>, evidence: Evidence }
 
@@ -50,13 +48,12 @@ fn assess(program: Program, id: LoopId, evidence: Evidence) -> Assessment {
   claim hides_no_result(result)
   claim follows_evidence(program, result)
 
-  var findings = List<Finding>()
+  var shared = List<Finding>()
   for variable, usage in evidence.usages {
-    if usage.is_shared() {
-      findings.push(finding_on(program, evidence, variable, usage))
-    }
+    if usage.is_shared() { shared.push(finding_on(program, evidence, variable, usage)) }
   }
 
+  findings = with_companions(program, evidence, shared)
   Assessment {
     id,
     verdict: verdict_on(program.loops[id], findings, evidence.has_repeated),
@@ -77,14 +74,33 @@ fn verdict_on(written: Loop, findings: [Finding], has_repeated: Bool) -> Verdict
 
 // Only what would otherwise be an obstacle can be a reduction.
 fn finding_on(program: Program, evidence: Evidence, variable: VariableId, usage: Usage) -> Finding {
-  role = role_of(program.variables[variable], usage, evidence.even_counters.has(variable))
-  found = Finding { variable, role, usage }
-  if role is not :obstacle(_) { return found }
-  updated = updating(program, evidence.uses, variable) else return found
-  kind = updated.first.kind
-  other_use = updated.other_use else return Finding { ..found, role: :reduction(kind) }
-  if not program.variables[variable].extents.is_empty() { return found }
-  Finding { ..found, near_miss: NearMiss { kind, other_use } }
+  var role = role_of(program.variables[variable], usage, evidence.even_counters.has(variable))
+  updating = reductions.judge(program, evidence, variable)
+  if role is :obstacle(_) and updating is some(updates) and updates.other_use is none {
+    role = :reduction(updates.kind)
+  }
+
+  Finding { variable, role, usage, updating }
+}
+
+// Lists the companions of each maximum and minimum, in place of any findings of their own.
+fn with_companions(program: Program, evidence: Evidence, findings: [Finding]) -> List<Finding> {
+  var companions = Map<VariableId, Role>()
+  for found in findings {
+    if found.role is :reduction(_) and found.updating is some(updates) {
+      update = program.updates[updates.first]
+      for variable, _ in update.companions {
+        companions[variable] = :companion(found.variable, update.tie)
+      }
+    }
+  }
+
+  var listed = findings.filter(found => not companions.has(found.variable))
+  for variable, role in companions {
+    listed.push(Finding { variable, role, usage: evidence.usages.get(variable) else Usage {} })
+  }
+
+  listed
 }
 
 // If a variable has several kinds of obstacle, this gives the one that's hardest to remove.

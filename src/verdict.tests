@@ -67,6 +67,41 @@ test "any other use that ran, on any cell, keeps an obstacle" {
   expect body(raising.replace("WHEN", "9")) == "safe with changes, a reduction(maximum)"
 }
 
+test "a companion may be set twice, but it can't be read, even to add to it" {
+  expect body(`if i >= s { k = 0  s = i  k = i }`)
+    == "safe with changes, s reduction(maximum), k companion(0, latest)"
+  expect body(`if i > s { s = i  k = k + i }`) == "blocked, s obstacle(flow), k sum"
+  expect body(`if i > s { s = i  k = k * i }`) == "blocked, s obstacle(flow), k reduction(product)"
+  expect body(`if i > s { s = i  k = i  t = k }`)
+    == "blocked, s obstacle(flow), k scratch, t scratch"
+}
+
+test "a companion has its target's indexes, and calls nothing of the model's" {
+  statement = each(
+    `if i > s { s = i  b[i] = i }`,
+    `if i > a[0] { a[0] = i  k = i }`,
+    `if i > a[0] { a[0] = i  b[i] = i }`,
+    `if i > a[0] { a[0] = i  a[i] = i }`,
+    `if i > s { s = i  k = same(i) }`,
+  )
+
+  expect judged("fn same(x) \{ return x } for i in 0..9 \{ {statement} }").starts_with("blocked")
+}
+
+test "two updates can't share a companion, nor a target if either has companions" {
+  second = each(`if i > t { t = i  k = i }`, `if 5 > s { s = 5  t = i }`, `if -1 > s { s = -1 }`)
+  both = "if i > s \{ s = i  k = i } if i == WHEN \{ {second} }"
+  expect body(both.replace("WHEN", "4")).starts_with("blocked, s obstacle(flow)")
+  expect body(both.replace("WHEN", "9"))
+    == "safe with changes, s reduction(maximum), k companion(0, earliest)"
+}
+
+test "where its maximum isn't listed, a companion keeps its own finding" {
+  expect body(`s = 0 for j in 0..3 { if j > s { s = j  k = j } }`)
+    == "safe with changes, s scratch, k scratch"
+  expect body(`var own if i > own { own = i  k = i }`) == "safe with changes, k scratch"
+}
+
 test "a `while` loop's test is in the loop, but a `for` loop's bounds aren't" {
   expect judged(`s = 1 while s < 9 { s *= 2 }`) == "blocked, s obstacle(flow)"
   expect judged(`for i in s..s + 9 { s *= 2 }`) == "safe with changes, s reduction(product)"

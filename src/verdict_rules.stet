@@ -46,7 +46,7 @@ spec fn fits_role(role: Role, variable: Variable, usage: Usage, is_even_counter:
     and (not usage.has(:output) or can_be_copied(variable, usage))
 
   match role {
-    :counter | :reduction(_) => false
+    :counter | :reduction(_) | :companion(_, _) => false
     :sum => is_harmless and usage.has(:sum) and not usage.has(:output)
     :scratch => is_harmless and usage.has(:output) and not usage.has(:sum)
     :sum_and_scratch => is_harmless and usage.has(:sum) and usage.has(:output)
