@@ -6,6 +6,7 @@ import ./plain_gain { plain_estimates }
 import ./printed_report { Entry, between, read_report }
 import ./random_models { models_in, random_model }
 import ./scripted_models { every_script }
+import ./updating_models { updating_models_in }
 
 fn with_model(source: Str, scene: fn()) {
   scenarios.run(main, autostart: false, files: [("model", source)], scene)
@@ -204,6 +205,21 @@ test "a safe loop that's changed as advised gives the same results backward" (ba
     in_order = interpret(source).seen
     for entry in entries {
       if entry.is_safe() { expect interpret(source, entry).seen == in_order }
+    }
+  })
+}
+
+// This compares what's printed, since the values may be NaN.
+test "so do maxima, minima, products and companions, however passes are shared" (
+  batch: u32,
+  seed: u32,
+) with scenarios {
+  set_time_limit(120s)
+  with_reports(updating_models_in(batch).map(model => model.source), "", (source, entries) => {
+    in_order = interpret(source).printed
+    for entry in entries.filter(one => one.is_safe()) {
+      expect interpret(source, entry).printed == in_order
+      expect interpret(source, entry, :drawn(seed)).printed == in_order
     }
   })
 }

@@ -28,6 +28,10 @@ pub fn Entry.lists(self, role: Str, name: Str) -> Bool {
   @items.any(item => item.role == role and item.name == name)
 }
 
+pub fn Entry.item(self, role: Str, name: Str) -> Item? {
+  @items.first_where(item => item.role == role and item.name == name)
+}
+
 pub fn Entry.reduction(self, name: Str) -> Reduction? {
   Reduction.all.first_where(kind => @lists(kind.name, name))
 }
