@@ -22,7 +22,7 @@ pub fn audit(source: Str, entry: Entry, runs: [Run]) {
 // Returns each cell's touches, in order.
 pub fn histories(run: Run) -> Map<Cell, List<Touch>> { run.touches.group_by(touch => touch.cell) }
 
-fn shared_names(run: Run) -> List<Text> {
+pub fn shared_names(run: Run) -> List<Text> {
   histories(run).filter_map((cell, history) => if is_shared(history) { cell.name } else { none })
 }
 

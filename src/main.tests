@@ -3,6 +3,7 @@ import server/scenarios { CommandResult, run_command }
 import ./audit { audit }
 import ./interpreter { interpret }
 import ./plain_gain { plain_estimates }
+import ./plain_updates { audit_updates }
 import ./printed_report { Entry, between, read_report }
 import ./random_models { models_in, random_model }
 import ./scripted_models { every_script }
@@ -222,6 +223,38 @@ test "so do maxima, minima, products and companions, however passes are shared" 
       expect interpret(source, entry, :drawn(seed)).printed == in_order
     }
   })
+}
+
+test "a report lists just the maxima, minima, products, companions and near misses that are due" (
+  batch: u32,
+) with scenarios {
+  set_time_limit(120s)
+  models = updating_models_in(batch)
+  with_reports(models.map(model => model.source), "", (source, entries) => {
+    model = models.first_where(one => one.source == source) else panic("a model is missing")
+    runs = interpret(source).runs
+    for entry in entries {
+      audit_updates(model, entry, runs.filter(run => run.at == entry.at))
+    }
+  })
+}
+
+// The two tests above would pass without this, and show nothing.
+test "the updating models have each of those findings in a safe loop" with scenarios {
+  var seen = ""
+  models = List.filled_by(20, batch => u32(batch)).flat_map(updating_models_in)
+  with_reports(models.map(model => model.source), "", (_, entries) => {
+    for entry in entries.filter(one => one.is_safe()) {
+      for item in entry.items { seen.add("{item.role} {item.name}: {item.words}\n") }
+    }
+  })
+
+  for name in ["x", "a"] {
+    for kind in ["maximum", "minimum", "product"] { expect seen.contains("{kind} {name}:") }
+    for tie in ["earliest", "latest"] {
+      expect seen.contains("with {name}; on a tie, keep the {tie}")
+    }
+  }
 }
 
 test "stopping a model loses no warning that a variable is read after its loop" (

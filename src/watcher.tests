@@ -3,6 +3,7 @@ import ./machine
 import ./plain_watcher { plain_evidence }
 import ./random_models { models_in }
 import ./tracing { Trace }
+import ./updating_models { updating_models_in }
 
 const max_steps = 1500  // This cuts some of the random models short.
 
@@ -82,7 +83,7 @@ test "a loop's uses are those that ran in it, in any run, inner loop or call" {
 
 test "the stamps give just the evidence that a search of the whole trace does" (batch: u32) {
   set_time_limit(120s)
-  for source in models_in(batch) {
+  for source in models_in(batch) + updating_models_in(batch).map(model => model.source) {
     program = compiler.compile(source)
     var recorder = Trace {}
     _ = machine.run(program, edit recorder, max_steps, _ => {})
