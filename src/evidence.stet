@@ -89,8 +89,8 @@ pub fn Usage.is_shared(self) -> Bool {
   @has(:flow) or @has(:sum) or @has(:anti) or @has(:output)
 }
 
-// The sites that ran in a loop, for each variable that some update in the model sets.
-pub type Uses = Map<VariableId, Set<SiteId>>
+// The sites that ran in a loop, once each, for each variable that some update in the model sets.
+pub type Uses = Map<VariableId, List<SiteId>>
 
 // This covers all the runs of a loop, from wherever its function was called.
 pub data Evidence {

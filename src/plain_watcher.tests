@@ -32,7 +32,7 @@ pub fn plain_evidence(program: Program, events: [Event]) -> List<Evidence> {
     for i, touch in run.touches {
       variable = program.sites[touch.access.site].variable
       if program.variables[variable].is_updated {
-        seen.uses.get_or_insert(variable, Set()).add(touch.access.site)
+        seen.uses.get_or_insert(variable, []).push_unique(touch.access.site)
       }
 
       history = run.touches[..i].filter(other => other.cell == touch.cell)

@@ -8,7 +8,7 @@ pub data Updating { first: SiteId, kind: Reduction, other_use: SiteId? }
 
 // Returns none if the loop doesn't update the variable.
 pub fn judge(program: Program, evidence: Evidence, variable: VariableId) -> Updating? {
-  sites = (try evidence.uses.get(variable)).keys()
+  sites = try evidence.uses.get(variable)
   loads = updates_among(program, evidence, sites)
   first = try loads.min()
   kind = program.updates[first].kind
@@ -36,7 +36,8 @@ fn updates_among(program: Program, evidence: Evidence, sites: [SiteId]) -> List<
 // the proof that no result is hidden do without trusting the list of uses.
 fn owns_companions(evidence: Evidence, update: Update) -> Bool {
   update.companions.all((companion, stores) => {
-    has_other_use = evidence.uses.get(companion) is some(sites) and not stores.has_all(sites)
+    has_other_use =
+      evidence.uses.get(companion) is some(sites) and sites.any(site => not stores.has(site))
     is_read = evidence.usages.get(companion) is some(usage)
       and (usage.has(:flow) or usage.has(:sum) or usage.has(:anti))
     not has_other_use and not is_read

@@ -46,7 +46,13 @@ inline fn Watcher.check_use(edit self, site: SiteId) {
 
 fn Watcher.note_use(edit self, site: SiteId) {
   variable = @sites[site].variable
+  bit = u64(1) << (site % 64)
   noted_depth = @nest.shared_depth(@sites[site].used_run)
   @sites[site].used_run = @nest.now
-  for run in @runs[noted_depth..] { @loops[run.id].uses.get_or_insert(variable, Set()).add(site) }
+  for run in @runs[noted_depth..] {
+    edit word = @used_sites.get_or_insert((run.id, site / 64), 0)
+    if word & bit != 0 { continue }
+    word |= bit
+    @loops[run.id].uses.get_or_insert(variable, []).push(site)
+  }
 }

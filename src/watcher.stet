@@ -45,6 +45,7 @@ pub type Watcher {
   usages: List<Usage> = [],
   usage_slots: Map<(LoopId, VariableId), Size> = Map(),
   crossings: Map<(LoopId, VariableId, Direction), Crossings> = Map(),
+  used_sites: Map<(LoopId, u32), u64> = Map(),  // Each loop's uses again, as 64 sites to a word.
   sites: List<SiteCache>,
   additions: List<Size>,  // How many times each variable has been added to.
   context: ContextId = outside_all_loops,

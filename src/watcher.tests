@@ -77,8 +77,16 @@ test "a loop's uses are those that ran in it, in any run, inner loop or call" {
     for c in 0..0 * x \{ f(1) }
     """
 
-  uses = watch(compiler.compile(source)).map(seen => seen.uses.get(0)?.keys() else [])
+  uses = watch(compiler.compile(source)).map(seen => seen.uses.get(0) else [])
   expect uses == [[0, 1], [0], [0, 1], []]
+}
+
+test "each of many uses is listed once, from however many loops it's reached" {
+  callers = `for i in 0..1 { f() } `.repeat(3)
+  source = "var x fn f() \{ for j in 0..1 \{ x *= 2 {"x = 1 ".repeat(149)} } } {callers}"
+  for seen in watch(compiler.compile(source)) {
+    expect seen.uses[0] == List.filled_by(150, site => SiteId(site))
+  }
 }
 
 test "the stamps give just the evidence that a search of the whole trace does" (batch: u32) {

@@ -35,6 +35,25 @@ expect_text out ' 6089.54x '  # The longest pass decides.
 expect_text out 'for last at 33:1: blocked'
 [ "$(grep -c obstacle out)" = 1 ]
 
+# One other use is found among as many updates as a model can have.
+{
+  echo 'var x for i in 0..3 {'
+  seq 1048575 | sed 's/.*/x *= 1/'
+  echo 'let y = x }'
+} > model
+"$PROGRAM" model > out
+expect_text out "it isn't a product: the loop also uses it at 1048577:9"
+
+# A great many companions are all listed.
+{
+  seq 300000 | sed 's/.*/var at&/'
+  echo 'var peak for i in 0..3 { if i > peak { peak = i'
+  seq 300000 | sed 's/.*/at& = i/'
+  echo '} }'
+} > model
+"$PROGRAM" model > out
+[ "$(grep -c 'it goes with peak' out)" = 300000 ]
+
 # The last site that a stamp can name is cited, and one more is refused.
 {
   echo 'var x'
