@@ -3,7 +3,7 @@ part verdict_rules
 
 import ./code { Loop, LoopId, Program, Reduction, Tie, Variable, VariableId }
 import ./evidence { Crossings, DependencyKind, Evidence, Usage }
-import ./reductions { Updating }
+import ./reductions { Updating, carries_no_result, fits_uses }
 
 pub table Verdict   | words: Str          | is_safe: Bool {
   independent       | "independent"       | true
@@ -21,7 +21,8 @@ pub type Role =
   | companion(leader: VariableId, tie: Tie)
   | obstacle(DependencyKind)
 
-pub data Finding { variable: VariableId, role: Role, usage: Usage, updating: Updating? = none }
+// A companion's `updating` is its leader's.
+pub data Finding { variable: VariableId, role: Role, usage: Usage, updating: Updating? }
 
 pub data Assessment { id: LoopId, verdict: Verdict, findings: List<Finding>, evidence: Evidence }
 
@@ -53,6 +54,10 @@ fn assess(program: Program, id: LoopId, evidence: Evidence) -> Assessment {
     if usage.is_shared() { shared.push(finding_on(program, evidence, variable, usage)) }
   }
 
+  prove every variable, usage in evidence.usages {
+    if usage.is_shared() { shared.any(found => found.variable == variable) }
+  }
+
   findings = with_companions(program, evidence, shared)
   Assessment {
     id,
@@ -74,6 +79,9 @@ fn verdict_on(written: Loop, findings: [Finding], has_repeated: Bool) -> Verdict
 
 // Only what would otherwise be an obstacle can be a reduction.
 fn finding_on(program: Program, evidence: Evidence, variable: VariableId, usage: Usage) -> Finding {
+  claim result.variable == variable
+  claim if identical(evidence.usages.get(variable), usage) { was_seen(program, evidence, result) }
+
   var role = role_of(program.variables[variable], usage, evidence.even_counters.has(variable))
   updating = reductions.judge(program, evidence, variable)
   if role is :obstacle(_) and updating is some(updates) and updates.other_use is none {
@@ -84,23 +92,41 @@ fn finding_on(program: Program, evidence: Evidence, variable: VariableId, usage:
 }
 
 // Lists the companions of each maximum and minimum, in place of any findings of their own.
-fn with_companions(program: Program, evidence: Evidence, findings: [Finding]) -> List<Finding> {
-  var companions = Map<VariableId, Role>()
-  for found in findings {
-    if found.role is :reduction(_) and found.updating is some(updates) {
-      update = program.updates[updates.first]
-      for variable, _ in update.companions {
-        companions[variable] = :companion(found.variable, update.tie)
-      }
+fn with_companions(program: Program, evidence: Evidence, shared: [Finding]) -> List<Finding> {
+  proved require every found in shared { was_seen(program, evidence, found) }
+  claim every found in result {
+    was_seen(program, evidence, found) or accompanies(program, evidence, found)
+  }
+
+  claim every found in result { has_its_companions(program, found, result) }
+  claim every found in shared { result.any(other => other.variable == found.variable) }
+  claim every found in shared {
+    carries_no_result(evidence, found.variable)
+      or result.any(other => other.variable == found.variable and other.role == found.role)
+  }
+
+  companions = shared.flat_map(found => companions_of(program, evidence, found))
+  prove every found in shared { has_its_companions(program, found, companions) }
+  replaced = Set.of(companions.map(found => found.variable))
+  shared.filter(found => not replaced.has(found.variable)) + companions
+}
+
+fn companions_of(program: Program, evidence: Evidence, leader: Finding) -> List<Finding> {
+  claim if was_seen(program, evidence, leader) {
+    has_its_companions(program, leader, result) and every found in result {
+      accompanies(program, evidence, found) and carries_no_result(evidence, found.variable)
     }
   }
 
-  var listed = findings.filter(found => not companions.has(found.variable))
-  for variable, role in companions {
-    listed.push(Finding { variable, role, usage: evidence.usages.get(variable) else Usage {} })
-  }
-
-  listed
+  if leader.role is not :reduction(_) { return [] }
+  updates = leader.updating else panic("a reduction has an update")
+  update = program.updates[updates.first]
+  update.companions.keys().map(variable => Finding {
+    variable,
+    role: :companion(leader.variable, update.tie),
+    usage: evidence.usages.get(variable) else Usage {},
+    updating: leader.updating,
+  })
 }
 
 // If a variable has several kinds of obstacle, this gives the one that's hardest to remove.

@@ -1,8 +1,9 @@
 // What's proved of every entry in a ranking. None of this runs.
 part of verdict
 
-// In a safe loop, whatever a pass was seen to take from another is listed as a sum or a counter,
-// and so is whatever it overwrote too early. This shares no helper with the code that judges.
+// In a safe loop, whatever a pass was seen to take from another is listed as a sum, a counter or a
+// reduction, and so is whatever it overwrote too early. This shares no helper with the code that
+// judges.
 spec fn hides_no_result(entry: Assessment) -> Bool {
   is_safe = entry.verdict is :independent | :safe_with_changes
   entry.verdict.is_safe == is_safe and every variable, usage in entry.evidence.usages {
@@ -11,7 +12,8 @@ spec fn hides_no_result(entry: Assessment) -> Bool {
       or usage.anti.nearest is not none
     if is_safe and is_ordered {
       entry.findings.any(
-        found => found.variable == variable and found.role is :counter | :sum | :sum_and_scratch
+        found => found.variable == variable
+          and found.role is :counter | :sum | :sum_and_scratch | :reduction(_)
       )
     }
   }
@@ -19,7 +21,10 @@ spec fn hides_no_result(entry: Assessment) -> Bool {
 
 spec fn follows_evidence(program: Program, entry: Assessment) -> Bool {
   lists_all_that_is_shared(entry)
-    and entry.findings.all(found => was_seen(program, entry.evidence, found))
+    and entry.findings.all(found => {
+      was_seen(program, entry.evidence, found) or accompanies(program, entry.evidence, found)
+    })
+    and entry.findings.all(found => has_its_companions(program, found, entry.findings))
     and program.loops.get(entry.id) is some(written)
     and fits_verdict(entry, written)
 }
@@ -35,23 +40,64 @@ spec fn was_seen(program: Program, evidence: Evidence, found: Finding) -> Bool {
     and identical(found.usage, usage)
     and usage.is_shared()
     and program.variables.get(found.variable) is some(variable)
-    and fits_role(found.role, variable, usage, evidence.even_counters.has(found.variable))
+    and fits_uses(found.updating, program, evidence, found.variable)
+    and fits_updates(found, variable, evidence.even_counters.has(found.variable))
+}
+
+// It's a reduction exactly when it would be an obstacle, but has no use outside its updates.
+spec fn fits_updates(found: Finding, variable: Variable, is_even_counter: Bool) -> Bool {
+  is_only_updated = found.updating is some(updates) and updates.other_use is none
+  match found.role {
+    :reduction(kind) => {
+      is_only_updated
+        and found.updating?.kind == kind
+        and not is_even_counter
+        and not is_harmless(variable, found.usage)
+    }
+    :obstacle(_) if is_only_updated => false
+    else => fits_role(found.role, variable, found.usage, is_even_counter)
+  }
+}
+
+// A companion is set by the update of a shared variable that has no other use, and has its tie.
+spec fn accompanies(program: Program, evidence: Evidence, found: Finding) -> Bool {
+  found.role is :companion(leader, tie)
+    and evidence.usages.get(leader) is some(usage)
+    and usage.is_shared()
+    and fits_uses(found.updating, program, evidence, leader)
+    and found.updating is some(updates)
+    and updates.other_use is none
+    and program.updates.get(updates.first) is some(update)
+    and update.companions.has(found.variable)
+    and update.tie == tie
+}
+
+spec fn has_its_companions(program: Program, found: Finding, findings: [Finding]) -> Bool {
+  if found.role is not :reduction(_) { return true }
+  found.updating is some(updates)
+    and program.updates.get(updates.first) is some(update)
+    and every variable, _ in update.companions {
+      findings.any(other => other.variable == variable and other.role is :companion(_, _))
+    }
 }
 
 spec fn fits_role(role: Role, variable: Variable, usage: Usage, is_even_counter: Bool) -> Bool {
   if is_even_counter { return role is :counter }
-  is_harmless = not usage.has(:flow)
+  harmless = is_harmless(variable, usage)
+  match role {
+    :counter | :reduction(_) | :companion(_, _) => false
+    :sum => harmless and usage.has(:sum) and not usage.has(:output)
+    :scratch => harmless and usage.has(:output) and not usage.has(:sum)
+    :sum_and_scratch => harmless and usage.has(:sum) and usage.has(:output)
+    :obstacle(kind) => not harmless and usage.has(kind) and is_hardest(kind, usage)
+  }
+}
+
+spec fn is_harmless(variable: Variable, usage: Usage) -> Bool {
+  not usage.has(:flow)
     and not usage.has(:anti)
     and (not usage.has(:sum) or usage.plain_use is none)
     and (not usage.has(:output) or can_be_copied(variable, usage))
-
-  match role {
-    :counter | :reduction(_) | :companion(_, _) => false
-    :sum => is_harmless and usage.has(:sum) and not usage.has(:output)
-    :scratch => is_harmless and usage.has(:output) and not usage.has(:sum)
-    :sum_and_scratch => is_harmless and usage.has(:sum) and usage.has(:output)
-    :obstacle(kind) => not is_harmless and usage.has(kind) and is_hardest(kind, usage)
-  }
 }
 
 // A lesser obstacle never hides a harder one, and a true sum is never cited as one.
