@@ -210,17 +210,17 @@ test "a safe loop that's changed as advised gives the same results backward" (ba
   })
 }
 
-// This compares what's printed, since the values may be NaN.
+// This compares the values as text, since they may be NaN.
 test "so do maxima, minima, products and companions, however passes are shared" (
   batch: u32,
   seed: u32,
 ) with scenarios {
   set_time_limit(120s)
   with_reports(updating_models_in(batch).map(model => model.source), "", (source, entries) => {
-    in_order = interpret(source).printed
+    in_order = "{interpret(source).seen}"
     for entry in entries.filter(one => one.is_safe()) {
-      expect interpret(source, entry).printed == in_order
-      expect interpret(source, entry, :drawn(seed)).printed == in_order
+      expect "{interpret(source, entry).seen}" == in_order
+      expect "{interpret(source, entry, :drawn(seed)).seen}" == in_order
     }
   })
 }
@@ -239,7 +239,20 @@ test "a report lists just the maxima, minima, products, companions and near miss
   })
 }
 
-// The two tests above would pass without this, and show nothing.
+test "a block that only runs once the loop is spread leaves nothing behind" with scenarios {
+  source = """
+    var least = 1 var at = -1
+    for i in 0..5 \{ if (i + 1) % 3 <= least \{ least = (i + 1) % 3  at = i == 3 and at } }
+    print least, at
+    """
+
+  with_reports([source], "", (_, entries) => {
+    expect entries[0].is_safe() and entries[0].lists("companion", "at")
+    expect interpret(source).printed == ["0 0"] and interpret(source, entries[0]).printed == ["0 0"]
+  })
+}
+
+// The drawn tests above would pass without this, and show nothing.
 test "the updating models have each of those findings in a safe loop" with scenarios {
   var seen = ""
   models = List.filled_by(20, batch => u32(batch)).flat_map(updating_models_in)

@@ -24,6 +24,10 @@ type Plan {
 
 type Memory = Map<Cell, F64>
 
+// What a companion holds as a pass starts. It needs some value, since a core's own maximum lets it
+// run blocks that didn't run in order, and they may read it. Nothing that those set may be kept.
+const unset = 1e300
+
 // Returns how the last pass ended.
 pub fn run_as_advised(
   edit interpreter: Interpreter,
@@ -62,7 +66,8 @@ pub fn run_as_advised(
 
   plan.collect_passes(left_by_pass, edit afterward)
   for seen in seen_by_pass { interpreter.seen.extend(seen) }
-  for cell in plan.own_cells() { _ = interpreter.memory.swap_remove(cell) }
+  for cell in plan.scratch { _ = interpreter.memory.swap_remove(cell) }
+  for companion in plan.companions { interpreter.memory[companion.cell] = unset }
   for cell, value in afterward { interpreter.memory[cell] = value }
   ending
 }
@@ -110,20 +115,19 @@ fn make_plan(run: Run, advice: Entry) -> Plan {
   plan
 }
 
-fn Plan.own_cells(self) -> List<Cell> { @scratch + @companions.map(companion => companion.cell) }
-
 fn Plan.prepare_core(self, edit memory: Memory) {
   for cell in @totals { memory[cell] = 0.0 }
   for partial in @partials { memory[partial.cell] = partial.start }
 }
 
-// A pass's scratch and companions start with no value, so that reading one too soon fails the test.
+// A pass's scratch starts with no value, so that reading it too soon fails the test.
 fn Plan.prepare_pass(self, edit memory: Memory, pass: Int) {
   for counter in @counters {
     memory[counter.cell] = counter.start + F64(pass - 1) * counter.stride
   }
 
-  for cell in @own_cells() { _ = memory.swap_remove(cell) }
+  for cell in @scratch { _ = memory.swap_remove(cell) }
+  for companion in @companions { memory[companion.cell] = unset }
 }
 
 fn Plan.collect_core(self, memory: Memory, edit afterward: Memory) {
@@ -142,8 +146,8 @@ fn Plan.collect_passes(self, left_by_pass: [Memory], edit afterward: Memory) {
     }
 
     for companion in @companions {
-      value = memory.get(companion.cell) else continue
-      if memory[companion.leader] != afterward[companion.leader] { continue }
+      value = memory[companion.cell]
+      if value == unset or memory[companion.leader] != afterward[companion.leader] { continue }
       if companion.keeps_latest or not afterward.has(companion.cell) {
         afterward[companion.cell] = value
       }
