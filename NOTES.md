@@ -1,7 +1,10 @@
 # Notes
 
 ## Open questions about the spec
-None.
+- The ticket that lets a counter step by a name doesn't say what happens when the name's value changes
+  during a run, as with `t += i` or an adaptive `dt`. Its words would make that a counter, but rule 4 says
+  that a counter's value follows from the pass's number. So where passes move it by different distances, it
+  stays an obstacle. Is that what's wanted?
 
 ## Rules that must always hold
 1. A loop is never called safe if one pass reads another's result, apart from the sums, counters,
@@ -52,11 +55,20 @@ None.
 - A `while` loop's test belongs to the pass that it begins, so an obstacle may cite the closing test
   as one pass more than the loop made.
 - A count that only some passes step is listed as a sum if no pass reads it, and is an obstacle if
-  one does. So is a variable whose step isn't a constant.
+  one does. So is a variable whose step is neither a constant nor a single name.
+- A scalar that's stepped by a name is a counter only if it would otherwise be an obstacle. Every assignment
+  to it in the loop, whether or not it ran, has to use the same declaration of that name, with the same sign.
+  Two functions' parameters are different names, and so are `dt` and `let d = dt`.
+- `t += (dt)` and `t = t + dt + dt` step by a name. `t += -dt`, `t = dt + dt + t` and `t += t` don't. A `let`
+  whose formula is constant is a constant.
+- The name's value may differ between runs, and within a pass, so long as the steps of each pass of a run add
+  up to exactly the same distance, which isn't NaN. So `for j in 0..3 { t += j }` can make `t` a counter of the
+  loop around it. If the pass that leaves makes fewer steps, it has to end between 0 and that distance.
 - The pass that leaves a loop may step a counter less often than the others do. If it steps it more
   often, it isn't a counter. How often passes step a counter may differ from one run to the next.
 - Only a counter's step decides whether it gets the warning, and not its starting value, how often a
   pass steps it or the loop's verdict. `t = t + 0.5 + 0.5` steps twice by 0.5. An infinite step isn't whole.
+  A name gets the warning if any step that ran in the loop, in any run, wasn't whole.
 - A scalar isn't a sum if any run of the loop reads or sets it. An array's totals may be other cells in
   each run.
 - A variable isn't scratch if any run of the loop reads its value from before that run.
