@@ -66,6 +66,9 @@ pub inline fn whole(x: F64) -> Int? {
   if F64(number) == x { number } else { none }
 }
 
+// Unlike `whole`, this takes a finite number of any size.
+pub inline fn is_whole(x: F64) -> Bool { x.is_finite() and x.floor() == x }
+
 // Adding this to a small whole number leaves that number in the low bits of the sum.
 const index_bias = F64(1 << 52)
 

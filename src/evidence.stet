@@ -92,6 +92,9 @@ pub fn Usage.is_shared(self) -> Bool {
 // The sites that ran in a loop, once each, for each variable that some update in the model sets.
 pub type Uses = Map<VariableId, List<SiteId>>
 
+// What's known of the steps that a loop adds to a counter.
+pub data Stepping { is_whole: Bool }
+
 // This covers all the runs of a loop, from wherever its function was called.
 pub data Evidence {
   runs: Int = 0,
@@ -104,5 +107,5 @@ pub data Evidence {
 
   // The loop's counters that all the finished passes of a run stepped equally often, in every run.
   // A pass that left the loop stepped them no more often than that.
-  even_counters: List<VariableId> = [],
+  even_counters: Map<VariableId, Stepping> = Map(),
 }

@@ -1,7 +1,9 @@
 // The slow and obvious way to gather evidence. It has no stamps and no nesting levels: it takes one
 // run of one loop at a time, and searches the whole list of its accesses.
 import ./code { Address, LoopId, Program, SiteId, Variable, VariableId }
-import ./evidence { Access, AccessKind, Crossings, Dependency, DependencyKind, Evidence, Usage }
+import ./evidence {
+  Access, AccessKind, Crossings, Dependency, DependencyKind, Evidence, Stepping, Usage,
+}
 import ./tracing { Event }
 
 // A cell is an address, and the number of times that its variable had been declared.
@@ -22,13 +24,19 @@ fn Touch.writes(self) -> Bool { @access.kind is not :load }
 fn Touch.adds(self) -> Bool { @access.kind is :accumulate }
 
 pub fn plain_evidence(program: Program, events: [Event]) -> List<Evidence> {
-  var loops = program.loops.map(written => Evidence { even_counters: written.counters.keys() })
+  var loops = List.filled(program.loops.size, Evidence {})
+  for id, written in program.loops {
+    for variable, step in written.counters {
+      loops[id].even_counters[variable] = Stepping { is_whole: step.floor_mod(1.0) == 0.0 }
+    }
+  }
+
   runs = split_into_runs(events)
   for run in runs {
     edit seen = loops[run.id]
     seen.runs += 1
     if run.pass > 2 { seen.has_repeated = true }
-    seen.even_counters.retain(id => run.steps_evenly(program.variables[id].base))
+    seen.even_counters.retain((id, _) => run.steps_evenly(program.variables[id].base))
     for i, touch in run.touches {
       variable = program.sites[touch.access.site].variable
       if program.variables[variable].is_updated {

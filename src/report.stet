@@ -1,8 +1,8 @@
 // Words the ranking for an engineer: a table of all the loops, and then what was found in each.
 import scan { LineIndex }
 import unicode
-import ./code { Address, Loop, Program, SiteId, Variable }
-import ./evidence { Access, Dependency, DependencyKind, Usage }
+import ./code { Address, Program, SiteId, Variable }
+import ./evidence { Access, Dependency, DependencyKind, Stepping, Usage }
 import ./gain { Cores, speedup }
 import ./machine { Outcome }
 import ./verdict { Assessment, Finding, Role }
@@ -74,7 +74,7 @@ fn Report.details(self, rank: Int, entry: Assessment) -> Text {
 
   if entry.verdict is :no_evidence { return lines[0] + "\n   No run finished two passes." }
   for found in entry.findings.sorted_by(one => (one.role is not :obstacle(_), one.variable)) {
-    lines.append(@finding(found, written))
+    lines.append(@finding(found, entry))
   }
 
   if written.exit_at is some(at) {
@@ -90,14 +90,14 @@ fn Report.details(self, rank: Int, entry: Assessment) -> Text {
   lines.join("\n   ")
 }
 
-fn Report.finding(self, found: Finding, written: Loop) -> List<Text> {
+fn Report.finding(self, found: Finding, entry: Assessment) -> List<Text> {
   variable = @program.variables[found.variable]
   name = variable.name
   (totals, copies) = targets(variable, found.role)
   sum = "sum {name}: passes only add to {totals}; keep a total on each core"
   scratch = @scratch(name, copies, found.usage)
   match found.role {
-    :counter => counter_advice(name, written.counters[found.variable])
+    :counter => counter_advice(name, entry.evidence.even_counters[found.variable])
     :sum => [sum]
     :scratch => scratch
     :sum_and_scratch => [sum] + scratch
@@ -108,13 +108,13 @@ fn Report.finding(self, found: Finding, written: Loop) -> List<Text> {
       goes_with = @program.variables[leader].name
       ["companion {name}: it goes with {goes_with}; on a tie, keep the {tie.name} pass's"]
     }
-    :obstacle(kind) => @obstacle(found, kind, written.index)
+    :obstacle(kind) => @obstacle(found, kind, @program.loops[entry.id].index)
   }
 }
 
-fn counter_advice(name: Str, step: F64) -> List<Text> {
+fn counter_advice(name: Str, stepping: Stepping) -> List<Text> {
   advice = "counter {name}: it moves equally in every pass; work it out from the pass's number"
-  if step.is_finite() and step.floor() == step { return [advice] }
+  if stepping.is_whole { return [advice] }
   [
     advice,
     "  its step isn't whole, so that can round differently; check any test or index that uses it",

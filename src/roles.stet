@@ -1,14 +1,18 @@
 // Gathers what tells sums, counters and reductions from other variables that passes share.
 part of watcher
 
+fn possible_counters(written: Loop) -> Map<VariableId, Stepping> {
+  Map.of_pairs(written.counters.map((id, step) => (id, Stepping { is_whole: is_whole(step) })))
+}
+
 fn Watcher.start_tallies(self, id: LoopId) -> List<Tally> {
-  @loops[id].even_counters.map(variable => Tally(variable, @additions[variable]))
+  @loops[id].even_counters.map((variable, _) => Tally(variable, @additions[variable]))
 }
 
 fn Watcher.drop_uneven_counters(edit self, ended: Run) {
   for tally in ended.tallies {
     if not tally.ends_evenly(@additions[tally.variable]) {
-      @loops[ended.id].even_counters.retain(variable => variable != tally.variable)
+      _ = @loops[ended.id].even_counters.swap_remove(tally.variable)
     }
   }
 }

@@ -1,8 +1,11 @@
 // Follows a run of the machine, and gathers the evidence on every loop at once.
 part crossings, roles, shadow
 
-import ./code { Address, LoopId, Program, SiteId, VariableId, max_loop_depth }
-import ./evidence { Access, AccessKind, Crossings, Dependency, DependencyKind, Evidence, Usage }
+import ./arithmetic { is_whole }
+import ./code { Address, Loop, LoopId, Program, SiteId, VariableId, max_loop_depth }
+import ./evidence {
+  Access, AccessKind, Crossings, Dependency, DependencyKind, Evidence, Stepping, Usage,
+}
 import ./gain { Cores, could_save }
 import ./machine { Observer }
 import ./nest { Nest }
@@ -71,7 +74,7 @@ pub fn Watcher.new(program: Program, cores: Cores) -> Watcher {
     cores,
     schedules: List.filled(max_loop_depth, Schedule(cores)),
     cells: List.filled(program.memory_size, Cell {}),
-    loops: program.loops.map(written => Evidence { even_counters: written.counters.keys() }),
+    loops: program.loops.map(written => Evidence { even_counters: possible_counters(written) }),
     additions: List.filled(program.variables.size, 0),
     sites: program.sites.map(site => {
       variable = program.variables[site.variable]
