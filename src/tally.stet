@@ -47,3 +47,8 @@ pub fn Tally.ends_evenly(self, additions: Size) -> Bool {
   per_pass = @per_pass else return true
   @is_even and additions - @at_pass_start <= per_pass
 }
+
+// Has the present pass made fewer steps than the first one did?
+pub fn Tally.stops_short(self, additions: Size) -> Bool {
+  @per_pass is some(count) and additions - @at_pass_start < count
+}
