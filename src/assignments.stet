@@ -2,8 +2,9 @@
 // old value. That's how the watcher tells a running sum from any other use of an earlier result.
 part of compiler
 
-// `step` is the constant that's added, if that's all that the write does.
-type Write { variable: VariableId, step: F64? }
+// `step` is the constant or the name that's added, if that's all that the write does.
+type Write { variable: VariableId, step: Step? }
+type Amount { register: Register, step: Step? }
 
 fn Compiler.assign(edit self, target: Reference, value: Expression) {
   place = @place(target)
@@ -39,12 +40,14 @@ fn Compiler.store(edit self, from: Register, place: Place) {
 
 // A term may read the target, so all have been worked out first. They're added one at a time, so
 // that the result is rounded just as the source says.
-fn Compiler.accumulate(edit self, place: Place, amounts: [Register]) {
+fn Compiler.accumulate(edit self, place: Place, amounts: [Amount]) {
   variable = @program.sites[place.site].variable
   @program.variables[variable].is_added_to = true
   for amount in amounts {
-    @emit(:accumulate(amount, place))
-    @writes.push(Write { variable, step: @known(amount) })
+    @emit(:accumulate(amount.register, place))
+    is_itself =
+      amount.step is :name(at, _) and at == @declared_at[@program.variables[variable].name]
+    @writes.push(Write { variable, step: if is_itself { none } else { amount.step } })
   }
 }
 
@@ -63,23 +66,36 @@ fn holds(term: Expression, cell: Expression) -> Bool {
 
 // Works out the other terms from left to right, and returns them in the order that they're added to
 // the cell, which is from the innermost parentheses out. The cell by itself has none.
-fn Compiler.amounts_added(edit self, cell: Expression, value: Expression) -> List<Register> {
+fn Compiler.amounts_added(edit self, cell: Expression, value: Expression) -> List<Amount> {
   :chain(first, links) = value else return []
   at = term_holding(cell, value) else panic("the value holds the cell")
   var amounts = if at == 0 {
     @amounts_added(cell, first)
   } else {
     before = @chain(first, links[..at - 1])
-    @amounts_added(cell, links[at - 1].operand) + [before]
+    step = @step(before, if at == 1 { bare_name(first) } else { none }, false)
+    @amounts_added(cell, links[at - 1].operand) + [Amount { register: before, step }]
   }
 
   for link in links[at..] { amounts.push(@amount(link)) }
   amounts
 }
 
-fn Compiler.amount(edit self, term: Link) -> Register {
+fn Compiler.amount(edit self, term: Link) -> Amount {
   operand = @expression(term.operand)
-  if term.operator is :subtract { @unary(:negate, operand) } else { operand }
+  is_subtracted = term.operator is :subtract
+  register = if is_subtracted { @unary(:negate, operand) } else { operand }
+  Amount { register, step: @step(register, bare_name(term.operand), is_subtracted) }
+}
+
+fn Compiler.step(self, amount: Register, name: Text?, is_subtracted: Bool) -> Step? {
+  if @known(amount) is some(constant) { return :constant(constant) }
+  :name(@declared_at[try name], is_subtracted)
+}
+
+fn bare_name(term: Expression) -> Text? {
+  :reference(reference) = term else return none
+  if reference.indexes.is_empty() { reference.name.text } else { none }
 }
 
 // A call could make the target's two mentions mean different cells, or change it in between.
@@ -98,7 +114,7 @@ fn Compiler.may_disturb(self, target: Reference, value: Expression) -> Bool {
 
 // Returns one write for each variable, which has a step only if all of its writes have that step.
 fn summarize(writes: [Write]) -> List<Write> {
-  var steps = Map<VariableId, F64?>()
+  var steps = Map<VariableId, Step?>()
   for write in writes {
     edit step = steps.get_or_insert(write.variable, write.step)
     if step != write.step { step = none }
@@ -107,7 +123,7 @@ fn summarize(writes: [Write]) -> List<Write> {
   steps.map((variable, step) => Write { variable, step })
 }
 
-fn Compiler.counters(self, writes: [Write]) -> Map<VariableId, F64> {
+fn Compiler.counters(self, writes: [Write]) -> Map<VariableId, Step> {
   scalars = summarize(writes).filter(write => @program.variables[write.variable].extents.is_empty())
   Map.of_pairs(scalars.filter_map(write => (write.variable, try write.step)))
 }

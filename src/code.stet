@@ -77,14 +77,18 @@ pub data Variable {
   is_updated: Bool = false,   // Is it the target or a companion of any update?
 }
 
+// What a counter can be stepped by. Two names that are spelled alike differ in where they're
+// declared.
+pub type Step = constant(F64) | name(declared_at: Size, is_subtracted: Bool)
+
 pub data Loop {
   at: Size,
   index: Text? = none,    // A `while` loop has none.
   exit_at: Size? = none,  // The first `while`, `break` or `return` that lets a pass end the loop.
   prints: Bool = false,
 
-  // The scalars that it only changes by adding one constant, each with that step.
-  counters: Map<VariableId, F64> = Map(),
+  // The scalars that it only changes by adding one constant or one name, each with that step.
+  counters: Map<VariableId, Step> = Map(),
 }
 
 pub type Printed = label(Text) | value(Register)

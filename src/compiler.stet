@@ -5,7 +5,7 @@ part assignments, control, expressions, updates
 import ./arithmetic { Binary, Unary, whole }
 import ./code {
   IndexPair, Instruction, Label, Loop, LoopId, Place, Printed, Program, Reduction, Register, Site,
-  SiteId, Tie, Update, Variable, VariableId, max_loop_depth, max_sites,
+  SiteId, Step, Tie, Update, Variable, VariableId, max_loop_depth, max_sites,
 }
 import ./parser
 import ./syntax {
@@ -18,7 +18,8 @@ type Compiler {
   program: Program = Program {},
   constants: Set<Register> = Set(),  // The registers that no instruction writes.
   meanings: Map<Text, Meaning> = Map(),
-  names_in_scope: List<Text> = [],  // In the order that they were declared.
+  declared_at: Map<Text, Size> = Map(),  // Where each name was last declared.
+  names_in_scope: List<Text> = [],       // In the order that they were declared.
   block_depth: Int = 0,
   writes: List<Write> = [],  // All that the code so far can write, by itself or in its calls.
   prints: Int = 0,           // How many statements and calls so far can print.
@@ -157,6 +158,7 @@ fn Compiler.print(edit self, items: [PrintItem]) {
 fn Compiler.define(edit self, name: Name, take meaning: Meaning) {
   if @meanings.has(name.text) { fail about(name, "is already declared") }
   @meanings[name.text] = meaning
+  @declared_at[name.text] = name.at
   @names_in_scope.push(name.text)
 }
 

@@ -173,8 +173,38 @@ fn counters_of(body: Str) -> List<Text> {
 
 test "a loop's counters are the scalars that it only steps by one constant" {
   expect counters_of(`k += 2 if i { k = k + 2 } s -= 0.5`) == ["k", "s"]
-  expect counters_of(each("k += i", "k += 1 k += 2", "k += 1 bump()", "a[0] += 1", "var n n += 1"))
-    .is_empty()
+  expect counters_of(
+    each("k += 2 * i", "k += 1 k += 2", "k += 1 bump()", "a[0] += 1", "var n n += 1")
+  ).is_empty()
+}
+
+test "or by one name, with one sign" {
+  name = each("s", "i", "d")
+  stepping = each(
+    `k += N  k = k + N  k = N + k  k += (N)  k = N + (k + N) + N`,
+    `k -= N  for j in 0..2 { k = k - N }`,
+  )
+
+  expect counters_of("let d = 2 * s " + stepping.replace("N", name)) == ["k"]
+}
+
+test "a cell, a formula, a mix and the scalar itself aren't such a step" {
+  stepping = each(
+    each("k += a[0]", "k += -s", "k += s * 1", "k += pure()", "k = s + s + k", "k = s - k"),
+    each("k += s k -= s", "k += s k += i", "k += s k += 5", "k = k + s + 1", "k += s bump()"),
+    each("k += k", "k = k + k", "k -= k", "a[0] += s", `k += s if 0 { k = 0 }`),
+  )
+
+  expect counters_of(stepping).is_empty()
+}
+
+test "a name is known by its declaration, and not by its spelling or its value" {
+  expect counters_of(`let d = i  k += d  k += i`).is_empty()
+  expect counters_of(`for j in 0..2 { k += j } for j in 0..2 { k += j }`).is_empty()
+
+  functions = `var k fn f(d) { k += d } fn g(d) { k += d } `
+  program = compile(functions + `while 0 { f(1) f(2) } while 0 { f(1) g(1) }`)
+  expect program.loops.map(written => written.counters.size) == [1, 0]
 }
 
 // Lists the kinds of the updates that a statement has.

@@ -27,7 +27,8 @@ pub fn plain_evidence(program: Program, events: [Event]) -> List<Evidence> {
   var loops = List.filled(program.loops.size, Evidence {})
   for id, written in program.loops {
     for variable, step in written.counters {
-      loops[id].even_counters[variable] = Stepping { is_whole: step.floor_mod(1.0) == 0.0 }
+      :constant(value) = step else continue
+      loops[id].even_counters[variable] = Stepping { is_whole: value.floor_mod(1.0) == 0.0 }
     }
   }
 

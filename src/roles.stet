@@ -2,7 +2,12 @@
 part of watcher
 
 fn possible_counters(written: Loop) -> Map<VariableId, Stepping> {
-  Map.of_pairs(written.counters.map((id, step) => (id, Stepping { is_whole: is_whole(step) })))
+  var counters = Map<VariableId, Stepping>()
+  for variable, step in written.counters {
+    if step is :constant(value) { counters[variable] = Stepping { is_whole: is_whole(value) } }
+  }
+
+  counters
 }
 
 fn Watcher.start_tallies(self, id: LoopId) -> List<Tally> {
