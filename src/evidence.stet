@@ -93,7 +93,7 @@ pub fn Usage.is_shared(self) -> Bool {
 pub type Uses = Map<VariableId, List<SiteId>>
 
 // What's known of the steps that a loop adds to a counter.
-pub data Stepping { is_whole: Bool }
+pub data Stepping { is_named: Bool, is_whole: Bool }
 
 // This covers all the runs of a loop, from wherever its function was called.
 pub data Evidence {
@@ -106,6 +106,7 @@ pub data Evidence {
   uses: Uses = Map(),
 
   // The loop's counters that all the finished passes of a run stepped equally often, in every run.
-  // A pass that left the loop stepped them no more often than that.
+  // A pass that left the loop stepped them no more often than that. Those that step by a name
+  // were also moved equally far.
   even_counters: Map<VariableId, Stepping> = Map(),
 }

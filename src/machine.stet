@@ -17,7 +17,7 @@ pub trait Observer {
   declare(edit self, base: Address, size: u32)
   load(edit self, address: Address, site: SiteId)
   store(edit self, address: Address, site: SiteId)
-  accumulate(edit self, address: Address, site: SiteId)
+  accumulate(edit self, address: Address, site: SiteId, amount: F64)
 }
 
 pub data Outcome { steps: Int, is_finished: Bool }
@@ -67,7 +67,7 @@ pub fn run<O: Observer>(
       :accumulate(amount, place) => {
         address = locate(program, registers, place)
         memory[address] += registers[amount]
-        observer.accumulate(address, place.site)
+        observer.accumulate(address, place.site, registers[amount])
       }
       :jump(target) => next = target
       :jump_unless(condition, target) => if registers[condition] == 0.0 { next = target }

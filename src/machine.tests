@@ -29,9 +29,9 @@ test "the observer sees each pass and access in order" {
   expect output == "a[1] is 7"
   expect observer.events == [
     :enter_loop(0, 0),
-    :accumulate(1, 0),
+    :accumulate(1, 0, 7.0),
     :next_pass,
-    :accumulate(2, 0),
+    :accumulate(2, 0, 7.0),
     :next_pass,
     :leave_loop(false),
     :load(2, 1),
@@ -42,7 +42,8 @@ test "a run that's stopped leaves its loops" {
   var observer = Trace {}
   expect run(adding_loop(2.0), edit observer, 2, _ => {})
     == Outcome { steps: 3, is_finished: false }
-  expect observer.events == [:enter_loop(0, 0), :accumulate(1, 0), :next_pass, :leave_loop(true)]
+  expect observer.events
+    == [:enter_loop(0, 0), :accumulate(1, 0, 7.0), :next_pass, :leave_loop(true)]
 }
 
 test "a bad index or bound is the model's mistake" {

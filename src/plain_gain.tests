@@ -21,7 +21,7 @@ Stopwatch is Observer {
   fn declare(edit self, _base: Address, _size: u32) {}
   fn load(edit self, _address: Address, _site: SiteId) {}
   fn store(edit self, _address: Address, _site: SiteId) {}
-  fn accumulate(edit self, _address: Address, _site: SiteId) {}
+  fn accumulate(edit self, _address: Address, _site: SiteId, _amount: F64) {}
 }
 
 fn Stopwatch.end_pass(edit self, steps: Int) {

@@ -7,8 +7,8 @@ import ./evidence {
 import ./tracing { Event }
 
 // A cell is an address, and the number of times that its variable had been declared.
-// `time` is the access's position in the trace.
-type Touch { cell: (Address, Int), access: Access, time: Size }
+// `time` is the access's position in the trace, and `amount` is what it adds.
+type Touch { cell: (Address, Int), access: Access, time: Size, amount: F64 }
 
 type Run {
   id: LoopId,
@@ -27,8 +27,11 @@ pub fn plain_evidence(program: Program, events: [Event]) -> List<Evidence> {
   var loops = List.filled(program.loops.size, Evidence {})
   for id, written in program.loops {
     for variable, step in written.counters {
-      :constant(value) = step else continue
-      loops[id].even_counters[variable] = Stepping { is_whole: value.floor_mod(1.0) == 0.0 }
+      is_fraction = step is :constant(value) and value.floor_mod(1.0) != 0.0
+      loops[id].even_counters[variable] = Stepping {
+        is_named: step is :name(_, _),
+        is_whole: not is_fraction,
+      }
     }
   }
 
@@ -37,7 +40,16 @@ pub fn plain_evidence(program: Program, events: [Event]) -> List<Evidence> {
     edit seen = loops[run.id]
     seen.runs += 1
     if run.pass > 2 { seen.has_repeated = true }
-    seen.even_counters.retain((id, _) => run.steps_evenly(program.variables[id].base))
+    seen.even_counters.retain((id, stepping) => {
+      address = program.variables[id].base
+      run.steps_evenly(address) and (not stepping.is_named or run.moves_evenly(address))
+    })
+
+    for id, edit stepping in seen.even_counters {
+      steps = run.steps(program.variables[id].base)
+      if steps.any(step => step.amount.floor_mod(1.0) != 0.0) { stepping.is_whole = false }
+    }
+
     for i, touch in run.touches {
       variable = program.sites[touch.access.site].variable
       if program.variables[variable].is_updated {
@@ -112,9 +124,9 @@ fn Run.results(self, events: [Event]) -> List<(Size, Touch)> {
 fn first_read_after(end: Size, write: Touch, events: [Event]) -> Size? {
   for time in write.time + 1..events.size {
     match events[time] {
-      :load(address, _) | :accumulate(address, _) if address == write.cell.0 and time > end =>
+      :load(address, _) | :accumulate(address, _, _) if address == write.cell.0 and time > end =>
         return time
-      :store(address, _) | :accumulate(address, _) if address == write.cell.0 => return none
+      :store(address, _) | :accumulate(address, _, _) if address == write.cell.0 => return none
       :declare(base, size) if base <= write.cell.0 < base + size => return none
       else => {}
     }
@@ -165,10 +177,25 @@ fn plain_use(variable: Variable, touch: Touch, history: [Touch]) -> SiteId? {
   (plain.last_where(other => other.writes()) else plain.last())?.access.site
 }
 
+fn Run.steps(self, address: Address) -> List<Touch> {
+  @touches.filter(touch => touch.adds() and touch.cell.0 == address)
+}
+
 fn Run.steps_evenly(self, address: Address) -> Bool {
-  steps = @touches.filter(touch => touch.adds() and touch.cell.0 == address)
+  steps = @steps(address)
   counts = List.filled_by(@pass, i => steps.count(step => step.access.pass == i + 1))
   counts[..@pass - 1].all(count => count == counts.max())
+}
+
+fn Run.moves_evenly(self, address: Address) -> Bool {
+  steps = @steps(address)
+  passes = List.filled_by(@pass, i => steps.filter(step => step.access.pass == i + 1))
+  stride = passes[0].sum(step => step.amount)
+  passes[1..].all(pass => {
+    moved = pass.sum(step => step.amount)
+    moved == stride
+      or (pass.size < passes[0].size and moved.abs() <= stride.abs() and not (moved * stride < 0.0))
+  })
 }
 
 fn split_into_runs(events: [Event]) -> List<Run> {
@@ -183,7 +210,7 @@ fn split_into_runs(events: [Event]) -> List<Run> {
         run.end = time
       }
       :declare(base, size) => for address in base..base + size { declarations.increment(address) }
-      :load(address, site) | :store(address, site) | :accumulate(address, site) => {
+      :load(address, site) | :store(address, site) | :accumulate(address, site, _) => {
         cell = (address, declarations[address])
         for edit run in runs {
           if run.is_open {
@@ -191,6 +218,7 @@ fn split_into_runs(events: [Event]) -> List<Run> {
               cell,
               access: Access { kind: kind_of(event), site, pass: run.pass },
               time,
+              amount: if event is :accumulate(_, _, amount) { amount } else { 0.0 },
             })
           }
         }

@@ -1,24 +1,61 @@
 // Gathers what tells sums, counters and reductions from other variables that passes share.
 part of watcher
 
+// How a variable has moved, in the open runs that have a stride for it.
+type Motion {
+  distances: List<F64> = [],  // In the present pass of each of those runs, outermost first.
+  last_fraction: Tick = 0,    // When its step last wasn't whole.
+}
+
+// A name's value counts as whole until it's seen not to be.
 fn possible_counters(written: Loop) -> Map<VariableId, Stepping> {
   var counters = Map<VariableId, Stepping>()
   for variable, step in written.counters {
-    if step is :constant(value) { counters[variable] = Stepping { is_whole: is_whole(value) } }
+    counters[variable] = match step {
+      :constant(value) => Stepping { is_named: false, is_whole: is_whole(value) }
+      :name(_, _) => Stepping { is_named: true, is_whole: true }
+    }
   }
 
   counters
 }
 
-fn Watcher.start_tallies(self, id: LoopId) -> List<Tally> {
-  @loops[id].even_counters.map((variable, _) => Tally(variable, @additions[variable]))
+// Begins to follow them in the run that has just been entered.
+fn Watcher.follow_counters(edit self, id: LoopId) {
+  edit run = @runs[@runs.size - 1]
+  for variable, stepping in @loops[id].even_counters {
+    if stepping.is_named {
+      run.strides.push(Stride(variable, @additions[variable]))
+      @motions[variable].distances.push(0.0)
+    } else {
+      run.tallies.push(Tally(variable, @additions[variable]))
+    }
+  }
 }
 
-fn Watcher.drop_uneven_counters(edit self, ended: Run) {
+// Each pass adds up its own steps from 0, so that the same steps always round alike.
+inline fn Watcher.note_step(edit self, variable: VariableId, amount: F64) {
+  @additions[variable] += 1
+  edit motion = @motions[variable]
+  if motion.distances.is_empty() { return }
+  for edit distance in motion.distances { distance += amount }
+  if not is_whole(amount) { motion.last_fraction = @nest.now }
+}
+
+fn Watcher.judge_counters(edit self, ended: Run, run_start: Tick) {
+  edit counters = @loops[ended.id].even_counters
   for tally in ended.tallies {
     if not tally.ends_evenly(@additions[tally.variable]) {
-      _ = @loops[ended.id].even_counters.swap_remove(tally.variable)
+      _ = counters.swap_remove(tally.variable)
     }
+  }
+
+  for stride in ended.strides {
+    variable = stride.tally.variable
+    edit motion = @motions[variable]
+    distance = motion.distances.pop() else panic("each stride has a distance")
+    if motion.last_fraction >= run_start { counters[variable].is_whole = false }
+    if not stride.ends_evenly(@additions[variable], distance) { _ = counters.swap_remove(variable) }
   }
 }
 

@@ -9,7 +9,7 @@ pub type Event =
   | declare(base: Address, size: u32)
   | load(Address, SiteId)
   | store(Address, SiteId)
-  | accumulate(Address, SiteId)
+  | accumulate(Address, SiteId, F64)
 
 pub data Trace { events: List<Event> = [] }
 
@@ -23,7 +23,7 @@ pub Trace is Observer {
   fn declare(edit self, base: Address, size: u32) { @events.push(:declare(base, size)) }
   fn load(edit self, address: Address, site: SiteId) { @events.push(:load(address, site)) }
   fn store(edit self, address: Address, site: SiteId) { @events.push(:store(address, site)) }
-  fn accumulate(edit self, address: Address, site: SiteId) {
-    @events.push(:accumulate(address, site))
+  fn accumulate(edit self, address: Address, site: SiteId, amount: F64) {
+    @events.push(:accumulate(address, site, amount))
   }
 }

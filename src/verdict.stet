@@ -2,7 +2,7 @@
 part verdict_rules
 
 import ./code { Loop, LoopId, Program, Reduction, Tie, Variable, VariableId }
-import ./evidence { Crossings, DependencyKind, Evidence, Usage }
+import ./evidence { Crossings, DependencyKind, Evidence, Stepping, Usage }
 import ./reductions { Updating, carries_no_result, fits_uses }
 
 pub table Verdict   | words: Str          | is_safe: Bool {
@@ -77,17 +77,19 @@ fn verdict_on(written: Loop, findings: [Finding], has_repeated: Bool) -> Verdict
   }
 }
 
-// Only what would otherwise be an obstacle can be a reduction.
+// Only what would otherwise be an obstacle can be a reduction, or a counter that steps by a name.
 fn finding_on(program: Program, evidence: Evidence, variable: VariableId, usage: Usage) -> Finding {
   claim result.variable == variable
   claim if identical(evidence.usages.get(variable), usage) { was_seen(program, evidence, result) }
 
-  var role = role_of(program.variables[variable], usage, evidence.even_counters.has(variable))
+  stepping = evidence.even_counters.get(variable)
+  var role = role_of(program.variables[variable], usage, stepping?.is_named == false)
   updating = reductions.judge(program, evidence, variable)
   if role is :obstacle(_) and updating is some(updates) and updates.other_use is none {
     role = :reduction(updates.kind)
   }
 
+  if role is :obstacle(_) and stepping is not none { role = :counter }
   Finding { variable, role, usage, updating }
 }
 
@@ -130,11 +132,11 @@ fn companions_of(program: Program, evidence: Evidence, leader: Finding) -> List<
 }
 
 // If a variable has several kinds of obstacle, this gives the one that's hardest to remove.
-fn role_of(variable: Variable, usage: Usage, is_even_counter: Bool) -> Role {
+fn role_of(variable: Variable, usage: Usage, is_constant_counter: Bool) -> Role {
   require usage.is_shared()
-  claim fits_role(result, variable, usage, is_even_counter)
+  claim fits_role(result, variable, usage, is_constant_counter)
 
-  if is_even_counter { return :counter }
+  if is_constant_counter { return :counter }
   if usage.has(:flow) { return :obstacle(:flow) }
   if usage.has(:sum) and usage.plain_use is not none { return :obstacle(:sum) }
   if usage.has(:anti) { return :obstacle(:anti) }

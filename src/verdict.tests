@@ -137,6 +137,41 @@ test "the pass that leaves a loop may step a counter less often than the others,
     == "blocked, t counter, k obstacle(anti)"
 }
 
+test "a counter may step by a name, but a sum stays a sum" {
+  expect judged(`t = 2 for i in 0..9 { a[k] = 1 k += t }`) == "safe with changes, k counter"
+  expect judged(`t = 2 for i in 0..9 { k += t }`) == "safe with changes, k sum"
+  expect body(`t = 2 a[k] = 1 k += t`) == "safe with changes, k counter, t scratch"
+  expect body(`let d = t + 2 a[k] = 1 k += d`) == "safe with changes, k counter"
+}
+
+test "it isn't a counter if the name moves it further in one pass than in another" {
+  stepping =
+    each(`k += i`, `let d = i % 2 k += d`, `var d = i == 8 k -= d`, `for j in i..i + 2 { k += j }`)
+  expect body("a[i] = k {stepping}") == "blocked, k obstacle(flow)"
+  expect body(`a[i] = k k += t t += 1`) == "blocked, k obstacle(flow), t counter"
+  expect judged(`fn f(d) { k += d } for i in 0..9 { a[i] = k f(i) }`) == "blocked, k obstacle(flow)"
+}
+
+test "the name may change between runs or within a pass, but one uneven run is enough to block" {
+  marching = `fn f(d, slope) { for i in 0..9 { let e = d + slope * i a[i] = k k += e } } `
+  expect judged(marching + "f(1, 0) f(2, 0)") == "safe with changes, k counter"
+  expect judged(marching + "f(1, 0) f(1, 1) f(1, 0)") == "blocked, k obstacle(flow)"
+  expect body(`a[i] = k for j in 0..3 { k += j }`) == "safe with changes, k counter"
+}
+
+test "equal steps are equal however they round, and however inner loops group them" {
+  grouped = `for j in 0..i { k += t } for j in i..20 { k += t }`
+  expect judged("t = 0.1 k = 1e9 for i in 0..20 \{ a[i] = k {grouped} }")
+    == "safe with changes, k counter"
+}
+
+test "the pass that leaves a loop may stop short, but it can't change the step" {
+  expect judged(`t = 2 for i in 0..9 { a[i] = k k += t if i == 8 { break } k += t }`)
+    == "safe with changes, k counter"
+  expect judged(`while 1 { let d = min(2, 9 - k) k += d if k == 9 { break } }`)
+    == "blocked, k obstacle(flow)"
+}
+
 test "scratch is written before it's read" {
   expect body(`t = a[i] b[i] = t * t`) == "safe with changes, t scratch"
   expect body(`t = 0 for j in 0..3 { t += a[j] } b[i] = t`) == "safe with changes, t scratch"

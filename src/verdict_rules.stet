@@ -41,21 +41,25 @@ spec fn was_seen(program: Program, evidence: Evidence, found: Finding) -> Bool {
     and usage.is_shared()
     and program.variables.get(found.variable) is some(variable)
     and fits_uses(found.updating, program, evidence, found.variable)
-    and fits_updates(found, variable, evidence.even_counters.has(found.variable))
+    and fits_updates(found, variable, evidence.even_counters.get(found.variable))
 }
 
 // It's a reduction exactly when it would be an obstacle, but has no use outside its updates.
-spec fn fits_updates(found: Finding, variable: Variable, is_even_counter: Bool) -> Bool {
+// Failing that, what would be an obstacle is a counter exactly when it steps evenly by a name.
+spec fn fits_updates(found: Finding, variable: Variable, stepping: Stepping?) -> Bool {
+  is_constant_counter = stepping is some(steps) and not steps.is_named
+  is_named_counter = stepping is some(steps) and steps.is_named
   is_only_updated = found.updating is some(updates) and updates.other_use is none
   match found.role {
     :reduction(kind) => {
       is_only_updated
         and found.updating?.kind == kind
-        and not is_even_counter
+        and not is_constant_counter
         and not is_harmless(variable, found.usage)
     }
-    :obstacle(_) if is_only_updated => false
-    else => fits_role(found.role, variable, found.usage, is_even_counter)
+    :counter if is_named_counter => not is_only_updated and not is_harmless(variable, found.usage)
+    :obstacle(_) if is_only_updated or is_named_counter => false
+    else => fits_role(found.role, variable, found.usage, is_constant_counter)
   }
 }
 
@@ -81,8 +85,8 @@ spec fn has_its_companions(program: Program, found: Finding, findings: [Finding]
     }
 }
 
-spec fn fits_role(role: Role, variable: Variable, usage: Usage, is_even_counter: Bool) -> Bool {
-  if is_even_counter { return role is :counter }
+spec fn fits_role(role: Role, variable: Variable, usage: Usage, is_constant_counter: Bool) -> Bool {
+  if is_constant_counter { return role is :counter }
   harmless = is_harmless(variable, usage)
   match role {
     :counter | :reduction(_) | :companion(_, _) => false

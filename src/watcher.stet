@@ -12,13 +12,15 @@ import ./nest { Nest }
 import ./pass_log { PassLog }
 import ./schedule { Schedule }
 import ./stamp { Stamp, Tick, is_addition, pack, site_of, tick_of, untouched }
+import ./stride { Stride }
 import ./tally { Tally }
 
 type Run {
   id: LoopId,
   first_index: Int?,
   passes: PassLog,
-  tallies: List<Tally>,
+  tallies: List<Tally> = [],   // For the counters that step by a constant.
+  strides: List<Stride> = [],  // For those that step by a name.
   steps_at_entry: Int,
   steps_at_pass: Int,
 }
@@ -51,6 +53,7 @@ pub type Watcher {
   used_sites: Map<(LoopId, u32), u64> = Map(),  // Each loop's uses again, as 64 sites to a word.
   sites: List<SiteCache>,
   additions: List<Size>,  // How many times each variable has been added to.
+  motions: List<Motion>,  // By variable.
   context: ContextId = outside_all_loops,
   contexts: List<Context> = [Context { outer: outside_all_loops, id: 0, depth: 0 }],
   context_ids: Map<(ContextId, LoopId), ContextId> = Map(),
@@ -76,6 +79,7 @@ pub fn Watcher.new(program: Program, cores: Cores) -> Watcher {
     cells: List.filled(program.memory_size, Cell {}),
     loops: program.loops.map(written => Evidence { even_counters: possible_counters(written) }),
     additions: List.filled(program.variables.size, 0),
+    motions: List.filled(program.variables.size, Motion {}),
     sites: program.sites.map(site => {
       variable = program.variables[site.variable]
       may_be_scalar_sum = variable.is_added_to and variable.extents.is_empty()
@@ -108,11 +112,11 @@ pub Watcher is Observer {
       id,
       first_index,
       passes: PassLog(@nest.now),
-      tallies: @start_tallies(id),
       steps_at_entry: steps,
       steps_at_pass: steps,
     })
 
+    @follow_counters(id)
     @context = @inner_context(id)
     @loops[id].runs += 1
   }
@@ -124,9 +128,15 @@ pub Watcher is Observer {
     @schedules[@runs.size - 1].add_pass(steps - run.steps_at_pass)
     run.steps_at_pass = steps
     for edit tally in run.tallies { tally.next_pass(@additions[tally.variable]) }
+    for edit stride in run.strides {
+      variable = stride.tally.variable
+      edit distances = @motions[variable].distances
+      stride.next_pass(@additions[variable], replace(edit distances[distances.size - 1], 0.0))
+    }
   }
 
   fn leave_loop(edit self, is_early: Bool, steps: Int) {
+    run_start = @nest.levels[@nest.levels.size - 1].run_start
     @nest.leave()
     @context = @contexts[@context].outer
     run = @runs.pop() else panic("a loop is entered before it's left")
@@ -138,7 +148,7 @@ pub Watcher is Observer {
     seen.has_repeated = seen.has_repeated or run.passes.finished >= 2
     seen.steps += work
     seen.saved_steps += work - @schedules[@runs.size].finish(last_pass)
-    @drop_uneven_counters(run)
+    @judge_counters(run, run_start)
   }
 
   fn declare(edit self, base: Address, size: u32) { @cells[base..base + size].fill(Cell {}) }
@@ -153,9 +163,9 @@ pub Watcher is Observer {
     @note_write(address, pack(@nest.now, site, false))
   }
 
-  fn accumulate(edit self, address: Address, site: SiteId) {
+  fn accumulate(edit self, address: Address, site: SiteId, amount: F64) {
     @check_use(site)
-    @additions[@sites[site].variable] += 1
+    @note_step(@sites[site].variable, amount)
     access = pack(@nest.now, site, true)
     @note_read(address, access)
     @note_write(address, access)
