@@ -497,8 +497,9 @@ test "a blocked loop has the warning too, but not for a fractional start or a su
 const rounding =
   "its step isn't whole, so that can round differently; check any test or index that uses it"
 
-// Steps `t` in each way that makes a counter, beside a sum, and expects the warning just where it's
-// due. The two loops at the end step the same variable by constants of their own.
+// Steps `t` by a constant and by a name, in each way that makes a counter, beside a sum. It expects
+// the warning just where it's due. The two loops at the end step the same variable by constants of
+// their own.
 fn expect_warnings(start: Str, step: Str, is_whole: Bool) {
   bodies: List<Text> = [
     `t += d`,
@@ -510,10 +511,12 @@ fn expect_warnings(start: Str, step: Str, is_whole: Bool) {
     `t += d  blocker = t - blocker`,
   ]
 
+  // With a name, it would be a sum in any loop that didn't read it.
+  (keyword, reading) = each(("const", ""), ("var", "let seen = t"))
   sources: List<Text> = bodies.map(body => """
-    const d = {step} var t = {start} var total var blocker
-    fn advance() \{ t += d }
-    for i in 0..3 \{ {body}  if i > 0 \{ total += d } }
+    {keyword} d = {step} var t = {start} var total var blocker
+    fn advance() \{ t += d  {reading} }
+    for i in 0..3 \{ {body}  {reading}  if i > 0 \{ total += d } }
     for ones in 0..3 \{ t += 1 }
     for halves in 0..3 \{ t += 0.5 }
     """)
@@ -552,6 +555,24 @@ test "a step of any size can be whole, but an infinite one isn't" with scenarios
   )
 
   expect_warnings("0", step, is_whole)
+}
+
+test "a name is warned of if any run of the loop stepped by a fraction, and only then"
+    with scenarios {
+  (calls, is_due) = each(("f(0.5) f(1)", true), ("f(1) f(0.5)", true), ("f(1) f(2)", false))
+  source = """
+    var t var d
+    fn advance() \{ t += d }
+    fn f(step) \{ d = 0.25  advance()  d = step  for i in 0..3 \{ advance()  print t }  d = 0.25 }
+    for outer in 0..2 \{ {calls} }
+    """
+
+  with_reports([source], "", (_, entries) => {
+    for entry in entries {
+      details: List<Text> = if is_due or entry.index == "outer" { [rounding] } else { [] }
+      expect entry.item("counter", "t")?.details == details
+    }
+  })
 }
 
 fn expect_report(source: Str, cores: Int, expected: Str) {
@@ -965,6 +986,296 @@ test "an `if` isn't an update if its companions or its target are shared with ot
        sum records: passes only add to it; keep a total on each core
        scratch b_at: passes write it before any read; give each a copy
        scratch runner_up: passes write it before any read; give each a copy
+    """
+
+  expect_report(source, 2, expected)
+}
+
+test "a time step in a variable reads just as a constant does" with scenarios {
+  source = """
+    var dt = 0.25
+    var time
+    var feed[12]
+    for i in 0..12 \{
+      time += dt
+      feed[i] = 35 + sin(time)
+    }
+    print time
+    """
+
+  expected = """
+    3
+
+    This evidence covers only this run of 93 steps.
+    Other inputs, sizes or branches may have dependencies that it didn't.
+
+    rank  loop   at    work    gain  verdict
+       1  for i  4:1  91.4%  3.10x   safe with changes
+
+    Gain is how much the whole model could speed up, with that loop on 4 cores.
+    It's in parentheses if the loop isn't known to be safe. Work includes inner loops.
+
+    1. for i at 4:1: safe with changes (12 passes in 1 run)
+       counter time: it moves equally in every pass; work it out from the pass's number
+         its step isn't whole, so that can round differently; check any test or index that uses it
+    """
+
+  expect_report(source, 4, expected)
+}
+
+test "a var or a let is a step in every form" with scenarios {
+  source = """
+    var stride = 3
+    let gap = 2 * stride
+    var k
+    var back = 24
+    var far
+    var left = 100
+    var packed[24]
+    for i in 0..8 \{
+      packed[k] = back + far + left
+      k = k + stride
+      back -= stride
+      far = gap + far
+      left = left - gap
+    }
+    print k, back, far, left
+    """
+
+  expected = """
+    24 0 48 52
+
+    This evidence covers only this run of 145 steps.
+    Other inputs, sizes or branches may have dependencies that it didn't.
+
+    rank  loop   at    work    gain  verdict
+       1  for i  8:1  89.0%  2.96x   safe with changes
+
+    Gain is how much the whole model could speed up, with that loop on 4 cores.
+    It's in parentheses if the loop isn't known to be safe. Work includes inner loops.
+
+    1. for i at 8:1: safe with changes (8 passes in 1 run)
+       counter k: it moves equally in every pass; work it out from the pass's number
+       counter back: it moves equally in every pass; work it out from the pass's number
+       counter far: it moves equally in every pass; work it out from the pass's number
+       counter left: it moves equally in every pass; work it out from the pass's number
+    """
+
+  expect_report(source, 4, expected)
+}
+
+test "a parameter is a step, in its function's loop or in its caller's" with scenarios {
+  source = """
+    var salt[6]
+    var load[4]
+    var clock
+    var hour = 60
+    fn march(dx) \{
+      var x
+      for c in 0..6 \{
+        x += dx
+        salt[c] = 35 + x
+      }
+    }
+    fn advance(minutes) \{ clock += minutes }
+    march(0.5)
+    march(0.25)
+    for i in 0..4 \{
+      advance(hour)
+      load[i] = clock
+    }
+    print salt[5], clock
+    """
+
+  expected = """
+    36.5 240
+
+    This evidence covers only this run of 119 steps.
+    Other inputs, sizes or branches may have dependencies that it didn't.
+
+    rank  loop   at     work    gain  verdict
+       1  for c  7:3   52.1%  1.34x   safe with changes
+       2  for i  15:1  27.7%  1.16x   safe with changes
+
+    Gain is how much the whole model could speed up, with that loop on 2 cores.
+    It's in parentheses if the loop isn't known to be safe. Work includes inner loops.
+
+    1. for c at 7:3: safe with changes (12 passes in 2 runs)
+       counter x: it moves equally in every pass; work it out from the pass's number
+         its step isn't whole, so that can round differently; check any test or index that uses it
+
+    2. for i at 15:1: safe with changes (4 passes in 1 run)
+       counter clock: it moves equally in every pass; work it out from the pass's number
+    """
+
+  expect_report(source, 2, expected)
+}
+
+test "an outer loop's index is a step, and a name can step an outer loop's counter" with scenarios {
+  source = """
+    var picked[4, 16]
+    var k
+    var width = 0.5
+    var x
+    var place[3, 4]
+    for s in 1..4 \{
+      k = 0
+      for i in 0..5 \{ picked[s, k] = 1  k += s }
+    }
+    for v in 0..3 \{
+      for c in 0..4 \{ x += width  place[v, c] = x }
+    }
+    print x
+    """
+
+  expected = """
+    6
+
+    This evidence covers only this run of 188 steps.
+    Other inputs, sizes or branches may have dependencies that it didn't.
+
+    rank  loop   at     work    gain  verdict
+       1  for c  11:3  39.9%  1.24x   safe with changes
+       2  for i  8:3   41.5%  1.21x   safe with changes
+       3  for s  6:1   48.4%  1.20x   safe with changes
+       4  for v  10:1  45.2%  1.18x   safe with changes
+
+    Gain is how much the whole model could speed up, with that loop on 2 cores.
+    It's in parentheses if the loop isn't known to be safe. Work includes inner loops.
+
+    1. for c at 11:3: safe with changes (12 passes in 3 runs)
+       counter x: it moves equally in every pass; work it out from the pass's number
+         its step isn't whole, so that can round differently; check any test or index that uses it
+
+    2. for i at 8:3: safe with changes (15 passes in 3 runs)
+       counter k: it moves equally in every pass; work it out from the pass's number
+
+    3. for s at 6:1: safe with changes (3 passes in 1 run)
+       scratch k: passes write it before any read; give each a copy
+
+    4. for v at 10:1: safe with changes (3 passes in 1 run)
+       counter x: it moves equally in every pass; work it out from the pass's number
+         its step isn't whole, so that can round differently; check any test or index that uses it
+    """
+
+  expect_report(source, 2, expected)
+}
+
+test "a counter that steps by a name is listed in a `while` loop and in a blocked one"
+    with scenarios {
+  source = """
+    var dt = 0.5
+    var t
+    var level = 8
+    var age
+    var seen[4]
+    while t < 2 \{
+      seen[2 * t] = t
+      t += dt
+    }
+    for i in 0..6 \{
+      age += dt
+      level = level / 2 + age
+    }
+    print t, age
+    """
+
+  expected = """
+    2 3
+
+    This evidence covers only this run of 105 steps.
+    Other inputs, sizes or branches may have dependencies that it didn't.
+
+    rank  loop   at     work     gain  verdict
+       1  while  6:1   41.9%   1.48x   safe with changes
+       2  for i  10:1  46.7%  (1.64x)  blocked by level
+
+    Gain is how much the whole model could speed up, with that loop on 8 cores.
+    It's in parentheses if the loop isn't known to be safe. Work includes inner loops.
+
+    1. while at 6:1: safe with changes (4 passes in 1 run)
+       counter t: it moves equally in every pass; work it out from the pass's number
+         its step isn't whole, so that can round differently; check any test or index that uses it
+       exit at 6:1: a pass decides when the loop ends; find the end before spreading it
+
+    2. for i at 10:1: blocked (6 passes in 1 run)
+       obstacle level: a pass reads what an earlier pass wrote
+         pass 1 (i = 0) writes level at 12:3
+         pass 2 (i = 1) reads level at 12:11
+         distance 1 pass, in run 1; the nearest of 5 seen
+       counter age: it moves equally in every pass; work it out from the pass's number
+         its step isn't whole, so that can round differently; check any test or index that uses it
+    """
+
+  expect_report(source, 8, expected)
+}
+
+test "a formula, a cell, a mix and uneven steps still block, and a sum stays a sum" with scenarios {
+  source = """
+    var dt = 2
+    var dx = 3
+    var steps[1] = 2
+    var formula
+    var cell
+    var names
+    var signs
+    var mixed
+    var some
+    var total
+    var seen[4]
+    for i in 0..4 \{
+      formula += 2 * dt
+      cell += steps[0]
+      names += dt  names += dx
+      signs += dt  signs -= dt
+      mixed += dt  mixed += 2
+      if i != 1 \{ some += dt }
+      total += dt
+      seen[i] = formula + cell + names + signs + mixed + some
+    }
+    """
+
+  expected = """
+    This evidence covers only this run of 160 steps.
+    Other inputs, sizes or branches may have dependencies that it didn't.
+
+    rank  loop   at     work     gain  verdict
+       1  for i  12:1  91.3%  (1.82x)  blocked by formula, cell, names, signs, mixed, some
+
+    Gain is how much the whole model could speed up, with that loop on 2 cores.
+    It's in parentheses if the loop isn't known to be safe. Work includes inner loops.
+
+    1. for i at 12:1: blocked (4 passes in 1 run)
+       obstacle formula: passes add to it in turn, and it's more than a sum
+         pass 1 (i = 0) adds to formula at 13:3
+         pass 2 (i = 1) adds to formula at 13:3
+         distance 1 pass, in run 1; the nearest of 3 seen
+         the loop also reads or sets it at 20:13
+       obstacle cell: passes add to it in turn, and it's more than a sum
+         pass 1 (i = 0) adds to cell at 14:3
+         pass 2 (i = 1) adds to cell at 14:3
+         distance 1 pass, in run 1; the nearest of 3 seen
+         the loop also reads or sets it at 20:23
+       obstacle names: passes add to it in turn, and it's more than a sum
+         pass 1 (i = 0) adds to names at 15:16
+         pass 2 (i = 1) adds to names at 15:3
+         distance 1 pass, in run 1; the nearest of 3 seen
+         the loop also reads or sets it at 20:30
+       obstacle signs: passes add to it in turn, and it's more than a sum
+         pass 1 (i = 0) adds to signs at 16:16
+         pass 2 (i = 1) adds to signs at 16:3
+         distance 1 pass, in run 1; the nearest of 3 seen
+         the loop also reads or sets it at 20:38
+       obstacle mixed: passes add to it in turn, and it's more than a sum
+         pass 1 (i = 0) adds to mixed at 17:16
+         pass 2 (i = 1) adds to mixed at 17:3
+         distance 1 pass, in run 1; the nearest of 3 seen
+         the loop also reads or sets it at 20:46
+       obstacle some: a pass reads what an earlier pass wrote
+         pass 1 (i = 0) adds to some at 18:15
+         pass 2 (i = 1) reads some at 20:54
+         distance 1 pass, in run 1; the nearest of 1 seen
+       sum total: passes only add to it; keep a total on each core
     """
 
   expect_report(source, 2, expected)
