@@ -123,7 +123,16 @@ fn summarize(writes: [Write]) -> List<Write> {
   steps.map((variable, step) => Write { variable, step })
 }
 
-fn Compiler.counters(self, writes: [Write]) -> Map<VariableId, Step> {
-  scalars = summarize(writes).filter(write => @program.variables[write.variable].extents.is_empty())
-  Map.of_pairs(scalars.filter_map(write => (write.variable, try write.step)))
+fn Compiler.counters(self, closed: OpenLoop) -> Map<VariableId, Step> {
+  var counters = Map<VariableId, Step>()
+  for write in summarize(@writes[closed.first_write..]) {
+    step = write.step else continue
+    if not @program.variables[write.variable].extents.is_empty() { continue }
+
+    // What's stepped by a name and never read stays a sum, so following it would only cost time.
+    is_read = @reads.get(write.variable) is some(label) and label >= closed.start
+    if step is :constant(_) or is_read { counters[write.variable] = step }
+  }
+
+  counters
 }

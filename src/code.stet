@@ -87,7 +87,8 @@ pub data Loop {
   exit_at: Size? = none,  // The first `while`, `break` or `return` that lets a pass end the loop.
   prints: Bool = false,
 
-  // The scalars that it only changes by adding one constant or one name, each with that step.
+  // The scalars that it only changes by adding one constant or one name, each with that step. With
+  // a name, the loop also has to be able to read the scalar.
   counters: Map<VariableId, Step> = Map(),
 }
 

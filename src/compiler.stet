@@ -22,7 +22,8 @@ type Compiler {
   names_in_scope: List<Text> = [],       // In the order that they were declared.
   block_depth: Int = 0,
   writes: List<Write> = [],  // All that the code so far can write, by itself or in its calls.
-  prints: Int = 0,           // How many statements and calls so far can print.
+  prints: Int = 0,  // How many statements and calls so far can print.
+  reads: Map<VariableId, Label> = Map(),  // The last load or call that can read each scalar.
   open_loops: List<OpenLoop> = [],
   loop_depth: Int = 0,       // The deepest nesting so far in the function that's being compiled.
   answer: Register? = none,  // Where that function's result goes. It's none outside a function.

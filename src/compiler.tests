@@ -167,7 +167,7 @@ test "a compiled model prints what its source means" (batch: u32) {
 }
 
 fn counters_of(body: Str) -> List<Text> {
-  program = compile("{preamble} for i in 0..3 \{ {body} }")
+  program = compile("{preamble} for i in 0..3 \{ {body} print k, a[0] }")
   program.loops[0].counters.keys().map(id => program.variables[id].name)
 }
 
@@ -203,8 +203,22 @@ test "a name is known by its declaration, and not by its spelling or its value" 
   expect counters_of(`for j in 0..2 { k += j } for j in 0..2 { k += j }`).is_empty()
 
   functions = `var k fn f(d) { k += d } fn g(d) { k += d } `
-  program = compile(functions + `while 0 { f(1) f(2) } while 0 { f(1) g(1) }`)
+  program = compile(functions + `while k { f(1) f(2) } while k { f(1) g(1) }`)
   expect program.loops.map(written => written.counters.size) == [1, 0]
+}
+
+test "a scalar that steps by a name is only followed in the loops that can read it" {
+  program = compile("""
+    var k var d
+    fn show() \{ print k }
+    fn step() \{ k += d }
+    fn both() \{ step() show() }
+    for i in 0..k \{ step() }
+    for i in 0..3 \{ both() }
+    for i in 0..3 \{ for j in 0..k \{ step() } }
+    """)
+
+  expect program.loops.map(written => written.counters.size) == [0, 1, 1, 0]
 }
 
 // Lists the kinds of the updates that a statement has.

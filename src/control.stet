@@ -2,14 +2,21 @@
 // depth to which loops nest is known before the model runs.
 part of compiler
 
-type OpenLoop { id: LoopId, first_write: Size, prints_before: Int, breaks: List<Label> = [] }
+type OpenLoop {
+  id: LoopId,
+  start: Label,
+  first_write: Size,
+  prints_before: Int,
+  breaks: List<Label> = [],
+}
 
 type Function {
   entry: Label,
   parameters: List<Register>,
   answer: Register?,  // This is none unless every path returns a value.
   loop_depth: Int,
-  writes: List<Write>,  // This leaves out its own variables, which no caller can see.
+  writes: List<Write>,  // These two leave out its own variables, which no caller can see.
+  reads: List<VariableId>,
   prints: Bool,
 }
 
@@ -54,13 +61,19 @@ fn Compiler.open_loop(edit self, take described: Loop) -> LoopId {
   @nest(1, described.at)
   id = LoopId(@program.loops.size)
   @program.loops.push(described)
-  @open_loops.push(OpenLoop { id, first_write: @writes.size, prints_before: @prints })
+  @open_loops.push(OpenLoop {
+    id,
+    start: @here(),
+    first_write: @writes.size,
+    prints_before: @prints,
+  })
+
   id
 }
 
 fn Compiler.close_loop(edit self) {
   closed = @open_loops.pop() else panic("each loop is opened before it's closed")
-  @program.loops[closed.id].counters = @counters(@writes[closed.first_write..])
+  @program.loops[closed.id].counters = @counters(closed)
   @program.loops[closed.id].prints = @prints > closed.prints_before
   @emit(:leave_loop(false))
   for jump in closed.breaks { @fill(jump, :jump(@here())) }
@@ -97,6 +110,7 @@ fn Compiler.define_function(edit self, name: Name, names: [Name], body: [Stateme
   answer = @new_register()
   @answer = answer
   @loop_depth = 0
+  @reads = Map()  // No loop is open, so the earlier ones aren't needed.
   first_write = @writes.size
   first_local = @program.variables.size
   prints_before = @prints
@@ -116,6 +130,7 @@ fn Compiler.define_function(edit self, name: Name, names: [Name], body: [Stateme
     answer: if always_returns_value(body) and not has_bare_return(body) { answer } else { none },
     loop_depth: @loop_depth,
     writes: summarize(@writes[first_write..]).filter(write => write.variable < first_local),
+    reads: @reads.keys().filter(variable => variable < first_local),
     prints: @prints > prints_before,
   }))
 }
@@ -164,6 +179,7 @@ fn Compiler.call(edit self, call: Call) -> Register? {
     @emit(:move(function.parameters[i], argument))
   }
 
+  for variable in function.reads { @reads[variable] = @here() }
   @emit(:call(function.entry))
   @writes.extend(function.writes)
   @prints += Int(function.prints)

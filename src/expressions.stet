@@ -98,6 +98,8 @@ fn Compiler.reference(edit self, reference: Reference) -> Register {
 }
 
 fn Compiler.load(edit self, place: Place) -> Register {
+  variable = @program.sites[place.site].variable
+  if @program.variables[variable].extents.is_empty() { @reads[variable] = @here() }
   to = @new_register()
   @emit(:load(to, place))
   to
