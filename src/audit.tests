@@ -53,7 +53,7 @@ fn audit_roles(entry: Entry, run: Run, cell: Cell, history: [Touch]) {
 }
 
 // This goes by the values that the cell held. The last pass may stop short of a whole stride.
-fn follows_pass_number(history: [Touch], passes: Int) -> Bool {
+pub fn follows_pass_number(history: [Touch], passes: Int) -> Bool {
   moves = List.filled_by(passes, i => value_before(history, i + 2) - value_before(history, i + 1))
   stride = moves[0]
   not history[0].writes

@@ -7,6 +7,7 @@ import ./plain_updates { audit_updates }
 import ./printed_report { Entry, between, read_report }
 import ./random_models { models_in, random_model }
 import ./scripted_models { every_script }
+import ./stepping_models { has_fractional_step, moves_equally, stepping_model }
 import ./updating_models { updating_models_in }
 
 fn with_model(source: Str, scene: fn()) {
@@ -571,6 +572,73 @@ test "a name is warned of if any run of the loop stepped by a fraction, and only
     for entry in entries {
       details: List<Text> = if is_due or entry.index == "outer" { [rounding] } else { [] }
       expect entry.item("counter", "t")?.details == details
+    }
+  })
+}
+
+test "even a run of one pass can bring that warning" with scenarios {
+  with_model(`var t fn f(n, d) { for i in 0..n { t += d print t } } f(1, 0.5) f(3, 1)`, () => {
+    expect run_command("model").stdout.count(rounding) == 1
+  })
+}
+
+// Compares a report with the one that the model gets when its steps are formulas, and follows its
+// advice. Returns what became of each obstacle that's stepped by one name.
+fn audit_named_steps(seed: Int) -> List<Text> {
+  model = stepping_model(seed)
+  scenarios.write_file("model", model.with_formulas)
+  baseline = read_report(model.with_formulas, run_command("model").stdout)
+  scenarios.write_file("model", model.source)
+  entries = read_report(model.source, run_command("model").stdout)
+  audit_report(model.source, entries)
+
+  in_order = interpret(model.source)
+  var outcomes = List<Text>()
+  for entry in entries {
+    before = baseline.first_where(one => one.index == entry.index) else panic("a loop is missing")
+    runs = in_order.runs.filter(run => run.at == entry.at)
+    var roles = Map.of(before.items, item => (item.name, item.role))
+    if before.lists("obstacle", "t") and model.named_loops.any(index => index == entry.index) {
+      if runs.all(moves_equally) { roles["t"] = "counter" }
+      outcomes.push("{roles["t"]}, {entry.verdict}")
+    }
+
+    if entry.verdict == "no evidence" {
+      expect not roles.values().has("obstacle")
+    } else {
+      expect Map.of(entry.items, item => (item.name, item.role)) == roles
+    }
+
+    if entry.item("counter", "t") is some(item) {
+      expect item.details.count(line => line == rounding) == Int(runs.any(has_fractional_step))
+    }
+
+    if before.is_safe() {
+      expect entry.verdict == before.verdict and entry.items == before.items
+    }
+
+    if entry.is_safe() { expect interpret(model.source, entry).seen == in_order.seen }
+  }
+
+  outcomes
+}
+
+test "a name turns just the obstacles that move equally into counters, and the advice holds" (
+  batch: u32,
+) with scenarios {
+  set_time_limit(120s)
+  with_model("", () => {
+    for i in 0..10 { _ = audit_named_steps(10 * Int(batch) + i) }
+  })
+}
+
+// The drawn test would pass without this, and show nothing.
+test "the stepping models have names that make a counter, and names that don't" with scenarios {
+  set_time_limit(120s)
+  with_model("", () => {
+    seen = List.filled_by(200, seed => seed).flat_map(audit_named_steps)
+    for outcome in ["counter, safe with changes", "counter, blocked", "obstacle, blocked"] {
+      expect seen.count(one => one == outcome) >= 3
     }
   })
 }
