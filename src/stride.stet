@@ -2,29 +2,53 @@
 // value may change, so stepping it equally often isn't enough. Each `distance` is the sum of one
 // pass's steps, and each `additions` is as for a tally.
 import ./code { VariableId }
-import ./tally { Tally }
+import ./tally { Tally, follow_pass_number }
 
 pub type Stride {
   pub readonly tally: Tally,
   per_pass: F64? = none,  // How far the first pass moved it.
   is_even: Bool = true,
+  pub readonly distances: ProofOnly<List<F64>>,  // Those of the finished passes.
 }
+  claim @tally.starts.size == @distances.size + 1
+  claim identical(@per_pass, @distances.first())
+  claim @is_even == every distance in @distances { distance == @distances[0] }
 
 pub fn Stride.new(variable: VariableId, additions: Size) -> Stride {
-  Stride { tally: Tally(variable, additions) }
+  claim result.tally.starts == [additions] and result.distances.is_empty()
+
+  Stride { tally: Tally(variable, additions), distances: proof_only([]) }
 }
 
 pub inline fn Stride.next_pass(edit self, additions: Size, distance: F64) {
+  claim @tally.starts == old @tally.starts + [additions]
+  claim identical(@distances, old @distances + [distance])
+
   @tally.next_pass(additions)
   if @per_pass is none { @per_pass = distance }
   if @per_pass != distance { @is_even = false }
+  @distances = proof_only(@distances + [distance])
 }
 
 // The pass that leaves the loop may stop partway, but only by making fewer steps.
 pub fn Stride.ends_evenly(self, additions: Size, distance: F64) -> Bool {
+  claim result == (@distances.is_empty() or @is_steady(additions, distance))
+
   per_pass = @per_pass else return true
   is_partway = 0.0 <= distance <= per_pass or per_pass <= distance <= 0.0
   @is_even
     and @tally.ends_evenly(additions)
     and if @tally.stops_short(additions) { is_partway } else { distance == per_pass }
+}
+
+spec fn Stride.is_steady(self, additions: Size, last: F64) -> Bool {
+  require not @distances.is_empty()
+
+  starts = @tally.starts
+  first = @distances[0]
+  after_full_pass = starts[0] + starts.size * (starts[1] - starts[0])
+  follow_pass_number(starts)
+    and every distance in @distances { distance == first }
+    and ((additions == after_full_pass and last == first)
+      or (additions < after_full_pass and (0.0 <= last <= first or first <= last <= 0.0)))
 }
