@@ -54,6 +54,17 @@ expect_text out "it isn't a product: the loop also uses it at 1048577:9"
 "$PROGRAM" model > out
 [ "$(grep -c 'it goes with peak' out)" = 300000 ]
 
+# So are as many counters as a model can step by a name, though not where the name changes.
+{
+  seq 524288 | sed 's/.*/var t&/'
+  echo 'fn advance(dt) {'
+  seq 524288 | sed 's/.*/t& += dt  let seen& = t&/'
+  echo '} for i in 0..2 { advance(3) } for i in 0..2 { advance(i) }'
+} > model
+"$PROGRAM" model > out
+[ "$(grep -c '^   counter' out)" = 524288 ]
+[ "$(grep -c '^   obstacle' out)" = 524288 ]
+
 # The last site that a stamp can name is cited, and one more is refused.
 {
   echo 'var x'
