@@ -53,3 +53,53 @@ README.md or NOTES.md allows each of the first five.
    runs, they take 8 s, and with 1,000 over 45 s. That loop does nothing else, so a real model would lose less.
 
 The open question in NOTES.md still stands.
+
+## 2027-01-08, a second look, at d783053
+One small bug was found, in the reason that's given for an obstacle. No wrong verdict or gain was found.
+The code hasn't changed since the review above, so its bug and its questions stand.
+
+### What was tried
+- About 24,000 random models of maxima, minima, products and companions, against a separate interpreter with its
+  own reading of the rules. They had regrouped formulas, cells in two dimensions, calls, `break`, `return`, ties,
+  NaN and infinities. The output, those findings and the near misses all agreed. Their 50,000 runs of safe loops
+  gave the same results when shared among three cores as advised, apart from a product's rounding.
+- Gains in 1,500 models with uneven passes, on 1 to 64 cores, against handing the passes out one by one.
+- By hand: the lines that explain an obstacle, `--set` with odd or repeated values, ways to write a number, edges
+  of the built-in functions and `%`, text that isn't ASCII, and exit codes 1, 2, 101 and 102.
+- The limits: 32 and 33 levels of loops, and 1,048,576 uses of variables and one more. Also 100,000 updates of one
+  variable, 50,000 companions, 1,000 maxima in each of 1,000 loops (1.1 GB), and 3 million uneven passes on
+  100,000 cores. None took over 4 s or panicked.
+
+### Bug: the report gives the wrong reason why a scalar isn't scratch
+
+    var k = 1
+    var b[4]
+    for s in 0..2 {
+      for i in 0..4 { if s > 0 { k = i }  b[i] = k }
+    }
+    print k
+
+- **The right answer** under `for i` is `it isn't scratch: a pass uses a value from before the loop at 4:46`.
+  NOTES.md says that such a read, in any run, rules out scratch. Its rule 4 lets a scalar be scratch though it's
+  read afterward, and with `s in 1..2` this one is.
+- **The program** rightly says "blocked by k", but explains it with `it isn't scratch: what the loop writes at 4:30
+  is read afterward`. An engineer who removes that read (`print k`) finds the loop still blocked, and only then
+  is given the real reason.
+
+### For the owner to decide
+1. **A search can rank first, though following the advice leaves nothing to gain.** This `while` is "safe with
+   changes" at 7.95x, ahead of `for j` at 7.83x. The advice is to "find the end before spreading it", but finding
+   the end is all of its work. NOTES.md allows the verdict. Should such a gain be marked, or rank lower?
+
+       var n
+       fn miss(k) { var s  for j in 0..1000 { s += sin(j) * sin(j) }  return s - k }
+       while miss(n) > 0 { n += 1 }
+
+2. **A bare `return` takes a call on the next line as its value.** With `return` on one line and `flush()` on the
+   next, `flush` runs, without a warning, so long as it returns a value. Line breaks count as spaces, which neither
+   README.md nor NOTES.md says.
+3. **Interrupting a slow model gives no report, and can lose what it printed.**
+   `var t print "start" while t != 1 { t += 0.1 }`, with its output sent to a file and SIGINT after 5 s, left the
+   file empty. Only `--max-steps`, chosen beforehand, reports on part of a run.
+4. **One Latin-1 byte in a comment,** as in `# 25 °C` from an older editor, gets the whole model refused with
+   "it isn't UTF-8 text" and no line number. README.md doesn't say that a model has to be UTF-8.
