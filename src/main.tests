@@ -1174,6 +1174,7 @@ test "a parameter is a step, in its function's loop or in its caller's" with sce
 
     2. for i at 15:1: safe with changes (4 passes in 1 run)
        counter clock: it moves equally in every pass; work it out from the pass's number
+         its step is set during the loop; check that it would move equally with other data
     """
 
   expect_report(source, 2, expected)
@@ -1344,6 +1345,118 @@ test "a formula, a cell, a mix and uneven steps still block, and a sum stays a s
          pass 2 (i = 1) reads some at 20:54
          distance 1 pass, in run 1; the nearest of 1 seen
        sum total: passes only add to it; keep a total on each core
+    """
+
+  expect_report(source, 2, expected)
+}
+
+test "a recurrence at equilibrium is a counter whose step is set during the loop" with scenarios {
+  source = """
+    var c = 35
+    var feed[8] = 0.5
+    var made
+    var b[8]
+    for i in 0..8 \{
+      let dc = 0.1 * (35 - c)
+      c += dc
+      let q = feed[i]
+      made += q
+      b[i] = c + made
+    }
+    print c, made
+    """
+
+  expected = """
+    35 4
+
+    This evidence covers only this run of 99 steps.
+    Other inputs, sizes or branches may have dependencies that it didn't.
+
+    rank  loop   at    work    gain  verdict
+       1  for i  5:1  89.9%  3.00x   safe with changes
+
+    Gain is how much the whole model could speed up, with that loop on 4 cores.
+    It's in parentheses if the loop isn't known to be safe. Work includes inner loops.
+
+    1. for i at 5:1: safe with changes (8 passes in 1 run)
+       counter c: it moves equally in every pass; work it out from the pass's number
+         its step is set during the loop; check that it would move equally with other data
+       counter made: it moves equally in every pass; work it out from the pass's number
+         its step isn't whole, so that can round differently; check any test or index that uses it
+         its step is set during the loop; check that it would move equally with other data
+    """
+
+  expect_report(source, 4, expected)
+}
+
+test "a step is set during the loop even if its assignment didn't run" with scenarios {
+  source = """
+    var dt = 2
+    var dx = 3
+    var time
+    var x
+    var b[6]
+    for i in 0..6 \{
+      if time > 100 \{ dt = 1 }
+      time += dt
+      x += dx
+      b[i] = time + x
+    }
+    print time, x
+    """
+
+  expected = """
+    12 18
+
+    This evidence covers only this run of 84 steps.
+    Other inputs, sizes or branches may have dependencies that it didn't.
+
+    rank  loop   at    work    gain  verdict
+       1  for i  6:1  86.9%  1.75x   safe with changes
+
+    Gain is how much the whole model could speed up, with that loop on 2 cores.
+    It's in parentheses if the loop isn't known to be safe. Work includes inner loops.
+
+    1. for i at 6:1: safe with changes (6 passes in 1 run)
+       counter time: it moves equally in every pass; work it out from the pass's number
+         its step is set during the loop; check that it would move equally with other data
+       counter x: it moves equally in every pass; work it out from the pass's number
+    """
+
+  expect_report(source, 2, expected)
+}
+
+test "a step can be set during an outer loop, and not during the inner one" with scenarios {
+  source = """
+    var widths[3] = 2
+    var x
+    var place[3, 4]
+    for v in 0..3 \{
+      let width = widths[v]
+      for c in 0..4 \{ x += width  place[v, c] = x }
+    }
+    print x
+    """
+
+  expected = """
+    24
+
+    This evidence covers only this run of 84 steps.
+    Other inputs, sizes or branches may have dependencies that it didn't.
+
+    rank  loop   at    work    gain  verdict
+       1  for c  6:3  75.0%  1.56x   safe with changes
+       2  for v  4:1  90.5%  1.45x   safe with changes
+
+    Gain is how much the whole model could speed up, with that loop on 2 cores.
+    It's in parentheses if the loop isn't known to be safe. Work includes inner loops.
+
+    1. for c at 6:3: safe with changes (12 passes in 3 runs)
+       counter x: it moves equally in every pass; work it out from the pass's number
+
+    2. for v at 4:1: safe with changes (3 passes in 1 run)
+       counter x: it moves equally in every pass; work it out from the pass's number
+         its step is set during the loop; check that it would move equally with other data
     """
 
   expect_report(source, 2, expected)
