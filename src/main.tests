@@ -7,7 +7,7 @@ import ./plain_updates { audit_updates }
 import ./printed_report { Entry, between, read_report }
 import ./random_models { models_in, random_model }
 import ./scripted_models { every_script }
-import ./stepping_models { has_fractional_step, moves_equally, stepping_model }
+import ./stepping_models { has_equal_steps, has_fractional_step, moves_equally, stepping_model }
 import ./updating_models { updating_models_in }
 
 fn with_model(source: Str, scene: fn()) {
@@ -498,6 +498,9 @@ test "a blocked loop has the warning too, but not for a fractional start or a su
 const rounding =
   "its step isn't whole, so that can round differently; check any test or index that uses it"
 
+const step_is_set =
+  "its step is set during the loop; check that it would move equally with other data"
+
 // Steps `t` by a constant and by a name, in each way that makes a counter, beside a sum. It expects
 // the warning just where it's due. The two loops at the end step the same variable by constants of
 // their own.
@@ -570,7 +573,8 @@ test "a name is warned of if any run of the loop stepped by a fraction, and only
 
   with_reports([source], "", (_, entries) => {
     for entry in entries {
-      details: List<Text> = if is_due or entry.index == "outer" { [rounding] } else { [] }
+      var details: List<Text> = if is_due or entry.index == "outer" { [rounding] } else { [] }
+      if entry.index == "outer" { details.push(step_is_set) }
       expect entry.item("counter", "t")?.details == details
     }
   })
@@ -583,7 +587,8 @@ test "even a run of one pass can bring that warning" with scenarios {
 }
 
 // Compares a report with the one that the model gets when its steps are formulas, and follows its
-// advice. Returns what became of each obstacle that's stepped by one name.
+// advice. Returns what became of each obstacle that's stepped by one name, and the kind of each
+// counter's step.
 fn audit_named_steps(seed: Int) -> List<Text> {
   model = stepping_model(seed)
   scenarios.write_file("model", model.with_formulas)
@@ -610,7 +615,14 @@ fn audit_named_steps(seed: Int) -> List<Text> {
     }
 
     if entry.item("counter", "t") is some(item) {
-      expect item.details.count(line => line == rounding) == Int(runs.any(has_fractional_step))
+      var warnings = List<Text>()
+      if runs.any(has_fractional_step) { warnings.push(rounding) }
+      if model.setting_loops.any(index => index == entry.index) { warnings.push(step_is_set) }
+      expect item.details == warnings
+
+      // Whatever the rule says, an engineer who isn't warned can rely on one step for a whole run.
+      expect item.details.has(step_is_set) or runs.all(has_equal_steps)
+      outcomes.push(if item.details.has(step_is_set) { "set step" } else { "fixed step" })
     }
 
     if before.is_safe() {
@@ -640,6 +652,58 @@ test "the stepping models have names that make a counter, and names that don't" 
     for outcome in ["counter, safe with changes", "counter, blocked", "obstacle, blocked"] {
       expect seen.count(one => one == outcome) >= 3
     }
+
+    for step in ["set step", "fixed step"] { expect seen.count(one => one == step) >= 3 }
+  })
+}
+
+test "a step is set during the loop wherever that declares it or can assign to it" with scenarios {
+  setting: List<Text> = [
+    `let own = d  t += own`,
+    `var own = 2  t -= own`,
+    `for j in 0..2 { t += j }`,
+    `by_parameter(2)`,
+    `by_local()`,
+    `t += d  d += 0`,
+    `t += d  if 0 { retune_later() }`,
+    `t += d  for j in 0..retune() {}`,
+    `t += local  local = 2`,
+  ]
+
+  fixed: List<Text> = [
+    `t += 2`,
+    `let own = 1 + 1  t += own`,
+    `t += d  local = d`,
+    `t += local`,
+    `t += outer`,
+    `t += copied  d = 2`,
+    `t += p  ignore(1)`,
+    `by_global()`,
+  ]
+
+  (bodies, is_set) = each((setting, true), (fixed, false))
+  header = each(`for i in 0..retune() {`, `var i while i < 3 { i += 1`)
+  sources: List<Text> = bodies.map(body => """
+    var t var d = 2 let copied = d
+    fn by_global() \{ t += d }
+    fn by_parameter(p) \{ t += p }
+    fn by_local() \{ var local = 2  t += local }
+    fn ignore(p) \{}
+    fn retune() \{ d = 2  return 3 }
+    fn retune_later() \{ retune() }
+    fn march(p) \{ for outer in 1..2 \{ var local = 2  {header}  {body}  print t } } }
+    march(2)
+    """)
+
+  with_reports(sources, "", (_, entries) => {
+    entry = entries.first_where(one => one.passes == 3) else panic("the loop is missing")
+    expect entry.item("counter", "t")?.details.has(step_is_set) == is_set
+  })
+}
+
+test "a `while` loop's test can set a step" with scenarios {
+  with_model(`var t var d fn more() { d = 2  return t < 9 } while more() { t += d }`, () => {
+    expect run_command("model").stdout.count(step_is_set) == 1
   })
 }
 

@@ -6,15 +6,17 @@ import ./interpreter { Run, Touch }
 
 pub data SteppingModel {
   source: Text,
-  with_formulas: Text,      // The same, but with `dt * 1` for a step of `dt`, and so on.
-  named_loops: List<Text>,  // The indexes of the loops that only step `t` by one name and sign.
+  with_formulas: Text,        // The same, but with `dt * 1` for a step of `dt`, and so on.
+  named_loops: List<Text>,    // The indexes of the loops that only step `t` by one name and sign.
+  setting_loops: List<Text>,  // Those of them that declare that name, or can assign to it.
 }
 
 type Author {
   rng: Rng,
   usual_step: Text,  // A sign and a name, such as `- dt`.
   open_loops: List<Text> = [],
-  steps: Map<Text, Set<Text>> = Map(),  // By each loop's index.
+  steps: Map<Text, Set<Text>> = Map(),   // By each loop's index.
+  set_names: Set<(Text, Text)> = Set(),  // A loop's index, and a name that it declares or assigns.
   names: Int = 0,
 }
 
@@ -25,24 +27,32 @@ const named_steps: List<Text> = [
 pub fn stepping_model(seed: Int) -> SteppingModel {
   var author = Author { rng: random.new(seed), usual_step: "", open_loops: ["r", "i"] }
   author.usual_step = author.pick(named_steps)
+  author.set_names.add(("r", "r"))
+  for name in ["i", "own"] { author.note_set(name) }
+  after_run = author.pick(["", "", "dt += 0.5", "print t"])
+  if after_run.starts_with("dt") { author.set_names.add(("r", "dt")) }
+
   marked = """
     var t = 0.5 var dt = {author.pick(["0", "2", "-1", "0.5"])} var cells[1] = 2 let gap = dt + 1
     fn advance(p) \{ t += p@ }
     fn also_advance(p) \{ t += p@ }
     fn look() \{ return t }
+    fn retune(p) \{ dt = p }
     for r in 0..{1 + author.rng.below(3)} \{
     for i in 0..{author.pick(["2", "3", "4", "1 + r"])} \{
     let own = dt * 0 + {author.value()}
     {author.block()}}
-    {author.pick(["", "", "dt += 0.5", "print t"])} }
+    {after_run} }
     print t
     """
 
+  author.steps.retain((_, steps) => steps.size == 1 and not steps.has("other"))
   SteppingModel {
     source: marked.replace("@", ""),
     with_formulas: marked.replace("@", " * 1"),
-    named_loops: author.steps.filter_map((index, steps) => {
-      if steps.size == 1 and not steps.has("other") { index } else { none }
+    named_loops: author.steps.keys(),
+    setting_loops: author.steps.filter_map((index, steps) => {
+      if steps.any(step => author.set_names.has((index, step[2..]))) { index } else { none }
     }),
   }
 }
@@ -52,6 +62,10 @@ fn Author.pick(edit self, choices: List<Text>) -> Text { choices[@rng.below(choi
 fn Author.new_name(edit self) -> Text {
   @names += 1
   "n{@names}"
+}
+
+fn Author.note_set(edit self, name: Str) {
+  for index in @open_loops { @set_names.add((index, name)) }
 }
 
 fn Author.value(edit self) -> Text { @pick(@open_loops + ["1", "-2", "1.5", "r / 2", "(i == 2)"]) }
@@ -66,7 +80,11 @@ fn Author.statement(edit self) -> Text {
   condition = "{@pick(copy @open_loops)} == {@rng.below(5)}"
   match @rng.below(13) {
     0..=3 => "let {@new_name()} = {@pick(["t", "look()"])}"
-    4 => "dt = {@value()}"
+    4 => {
+      @note_set("dt")
+      value = @value()
+      @pick(["dt = {value}", "retune({value})"])
+    }
     5 => "if {condition} \{ {@statement()} }"
     6 => "if {condition} \{ break }"
     7 if @open_loops.size < 4 => {
@@ -89,6 +107,7 @@ fn Author.assignment(edit self) -> Text {
 
   for index in @open_loops { @steps.get_or_insert(index, Set()).add(step) }
   name = step[2..]
+  if name is "p" | "other p" { @note_set(name) }
   match step[..] {
     "other" => @pick(["t += 2", "t += cells[0]", "t += -dt", "t = dt"])
     "+ p" => "advance({@value()})"
@@ -111,6 +130,11 @@ pub fn moves_equally(run: Run) -> Bool {
 
 pub fn has_fractional_step(run: Run) -> Bool {
   any pass in 1..=run.passes { steps_in(run, pass).any(step => step.round() != step) }
+}
+
+pub fn has_equal_steps(run: Run) -> Bool {
+  steps = List.filled_by(run.passes, i => i + 1).flat_map(pass => steps_in(run, pass))
+  steps.all(step => step == steps[0])
 }
 
 // Each write of `t` has to follow a read of it.
