@@ -1,10 +1,7 @@
 # Notes
 
 ## Open questions about the spec
-- The ticket that lets a counter step by a name doesn't say what happens when the name's value changes
-  during a run, as with `t += i` or an adaptive `dt`. Its words would make that a counter, but rule 4 says
-  that a counter's value follows from the pass's number. So where passes move it by different distances, it
-  stays an obstacle. Is that what's wanted?
+None.
 
 ## Rules that must always hold
 1. A loop is never called safe if one pass reads another's result, apart from the sums, counters,
@@ -24,6 +21,7 @@
 7. A counter whose step isn't whole is never listed without the warning about rounding.
 8. However a safe loop's passes are shared among cores, following the advice gives the same maxima,
    minima and companions, ties included, and the same products apart from rounding and overflow.
+9. A counter whose step is set during the loop is never listed without the warning that says so.
 
 ## Other rules
 - A model is written in the scout's own language, so one in Fortran or C has to be ported first.
@@ -66,9 +64,11 @@
   loop around it. If the pass that leaves makes fewer steps, it has to end between 0 and that distance.
 - The pass that leaves a loop may step a counter less often than the others do. If it steps it more
   often, it isn't a counter. How often passes step a counter may differ from one run to the next.
-- Only a counter's step decides whether it gets the warning, and not its starting value, how often a
+- Only a counter's step decides whether it's warned of rounding, and not its starting value, how often a
   pass steps it or the loop's verdict. `t = t + 0.5 + 0.5` steps twice by 0.5. An infinite step isn't whole.
-  A name gets the warning if any step that ran in the loop, in any run, wasn't whole.
+  A name gets that warning if any step that ran in the loop, in any run, wasn't whole.
+- A step that a `while` loop's test can assign is set during that loop. One that only a `for` loop's own
+  bounds can assign isn't.
 - A scalar isn't a sum if any run of the loop reads or sets it. An array's totals may be other cells in
   each run.
 - A variable isn't scratch if any run of the loop reads its value from before that run.

@@ -112,27 +112,37 @@ fn Compiler.may_disturb(self, target: Reference, value: Expression) -> Bool {
   })
 }
 
-// Returns one write for each variable, which has a step only if all of its writes have that step.
-fn summarize(writes: [Write]) -> List<Write> {
+// Returns each variable that's written, with a step only if all of its writes have that step.
+fn summarize(writes: [Write]) -> Map<VariableId, Step?> {
   var steps = Map<VariableId, Step?>()
   for write in writes {
     edit step = steps.get_or_insert(write.variable, write.step)
     if step != write.step { step = none }
   }
 
-  steps.map((variable, step) => Write { variable, step })
+  steps
 }
 
-fn Compiler.counters(self, closed: OpenLoop) -> Map<VariableId, Step> {
-  var counters = Map<VariableId, Step>()
-  for write in summarize(@writes[closed.first_write..]) {
-    step = write.step else continue
-    if not @program.variables[write.variable].extents.is_empty() { continue }
+fn Compiler.counters(self, closed: OpenLoop) -> Map<VariableId, Counter> {
+  written = summarize(@writes[closed.first_write..])
+  var counters = Map<VariableId, Counter>()
+  for variable, only_step in written {
+    step = only_step else continue
+    if not @program.variables[variable].extents.is_empty() { continue }
 
     // What's stepped by a name and never read stays a sum, so following it would only cost time.
-    is_read = @reads.get(write.variable) is some(label) and label >= closed.start
-    if step is :constant(_) or is_read { counters[write.variable] = step }
+    is_read = @reads.get(variable) is some(label) and label >= closed.start
+    if step is :constant(_) or is_read {
+      counters[variable] = Counter { step, is_step_set: @is_set_in_loop(step, written) }
+    }
   }
 
   counters
+}
+
+// The loop has just been closed, so the names that it or its calls declare are out of scope.
+fn Compiler.is_set_in_loop(self, step: Step, written: Map<VariableId, Step?>) -> Bool {
+  :name(declared_at, _) = step else return false
+  meaning = @meaning_at(declared_at) else return true
+  meaning is :variable(id) and written.has(id)
 }

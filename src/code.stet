@@ -81,6 +81,9 @@ pub data Variable {
 // declared.
 pub type Step = constant(F64) | name(declared_at: Size, is_subtracted: Bool)
 
+// A step is set during a loop if it's a name that the loop declares or can assign to.
+pub data Counter { step: Step, is_step_set: Bool }
+
 pub data Loop {
   at: Size,
   index: Text? = none,    // A `while` loop has none.
@@ -89,7 +92,7 @@ pub data Loop {
 
   // The scalars that it only changes by adding one constant or one name, each with that step. With
   // a name, the loop also has to be able to read the scalar.
-  counters: Map<VariableId, Step> = Map(),
+  counters: Map<VariableId, Counter> = Map(),
 }
 
 pub type Printed = label(Text) | value(Register)

@@ -4,8 +4,8 @@ part assignments, control, expressions, updates
 
 import ./arithmetic { Binary, Unary, whole }
 import ./code {
-  IndexPair, Instruction, Label, Loop, LoopId, Place, Printed, Program, Reduction, Register, Site,
-  SiteId, Step, Tie, Update, Variable, VariableId, max_loop_depth, max_sites,
+  Counter, IndexPair, Instruction, Label, Loop, LoopId, Place, Printed, Program, Reduction,
+  Register, Site, SiteId, Step, Tie, Update, Variable, VariableId, max_loop_depth, max_sites,
 }
 import ./parser
 import ./syntax {
@@ -19,7 +19,7 @@ type Compiler {
   constants: Set<Register> = Set(),  // The registers that no instruction writes.
   meanings: Map<Text, Meaning> = Map(),
   declared_at: Map<Text, Size> = Map(),  // Where each name was last declared.
-  names_in_scope: List<Text> = [],       // In the order that they were declared.
+  names_in_scope: List<Name> = [],       // In the source's order.
   block_depth: Int = 0,
   writes: List<Write> = [],  // All that the code so far can write, by itself or in its calls.
   prints: Int = 0,  // How many statements and calls so far can print.
@@ -160,15 +160,21 @@ fn Compiler.define(edit self, name: Name, take meaning: Meaning) {
   if @meanings.has(name.text) { fail about(name, "is already declared") }
   @meanings[name.text] = meaning
   @declared_at[name.text] = name.at
-  @names_in_scope.push(name.text)
+  @names_in_scope.push(name)
 }
 
 fn Compiler.meaning(self, name: Name) -> Meaning {
   @meanings.get(name.text) else fail about(name, "isn't declared above this point")
 }
 
+// Returns none if the name that's declared there has gone out of scope.
+fn Compiler.meaning_at(self, declared_at: Size) -> Meaning? {
+  name = try @names_in_scope.get(@names_in_scope.partition_point(one => one.at < declared_at))
+  if name.at == declared_at { @meanings[name.text] } else { none }
+}
+
 fn Compiler.close_scope(edit self, outer_names: Size) {
-  for name in @names_in_scope.split_off(outer_names) { _ = @meanings.swap_remove(name) }
+  for name in @names_in_scope.split_off(outer_names) { _ = @meanings.swap_remove(name.text) }
 }
 
 fn Compiler.emit(edit self, instruction: Instruction) { @program.instructions.push(instruction) }

@@ -129,7 +129,9 @@ fn Compiler.define_function(edit self, name: Name, names: [Name], body: [Stateme
     parameters,
     answer: if always_returns_value(body) and not has_bare_return(body) { answer } else { none },
     loop_depth: @loop_depth,
-    writes: summarize(@writes[first_write..]).filter(write => write.variable < first_local),
+    writes: summarize(@writes[first_write..])
+      .map((variable, step) => Write { variable, step })
+      .filter(write => write.variable < first_local),
     reads: @reads.keys().filter(variable => variable < first_local),
     prints: @prints > prints_before,
   }))

@@ -26,10 +26,10 @@ fn Touch.adds(self) -> Bool { @access.kind is :accumulate }
 pub fn plain_evidence(program: Program, events: [Event]) -> List<Evidence> {
   var loops = List.filled(program.loops.size, Evidence {})
   for id, written in program.loops {
-    for variable, step in written.counters {
-      is_fraction = step is :constant(value) and value.floor_mod(1.0) != 0.0
+    for variable, counter in written.counters {
+      is_fraction = counter.step is :constant(value) and value.floor_mod(1.0) != 0.0
       loops[id].even_counters[variable] = Stepping {
-        is_named: step is :name(_, _),
+        is_named: counter.step is :name(_, _),
         is_whole: not is_fraction,
       }
     }

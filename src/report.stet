@@ -1,7 +1,7 @@
 // Words the ranking for an engineer: a table of all the loops, and then what was found in each.
 import scan { LineIndex }
 import unicode
-import ./code { Address, Program, SiteId, Variable }
+import ./code { Address, Counter, Program, SiteId, Variable }
 import ./evidence { Access, Dependency, DependencyKind, Stepping, Usage }
 import ./gain { Cores, speedup }
 import ./machine { Outcome }
@@ -97,7 +97,10 @@ fn Report.finding(self, found: Finding, entry: Assessment) -> List<Text> {
   sum = "sum {name}: passes only add to {totals}; keep a total on each core"
   scratch = @scratch(name, copies, found.usage)
   match found.role {
-    :counter => counter_advice(name, entry.evidence.even_counters[found.variable])
+    :counter => {
+      counter = @program.loops[entry.id].counters[found.variable]
+      counter_advice(name, counter, entry.evidence.even_counters[found.variable])
+    }
     :sum => [sum]
     :scratch => scratch
     :sum_and_scratch => [sum] + scratch
@@ -112,13 +115,24 @@ fn Report.finding(self, found: Finding, entry: Assessment) -> List<Text> {
   }
 }
 
-fn counter_advice(name: Str, stepping: Stepping) -> List<Text> {
-  advice = "counter {name}: it moves equally in every pass; work it out from the pass's number"
-  if stepping.is_whole { return [advice] }
-  [
-    advice,
-    "  its step isn't whole, so that can round differently; check any test or index that uses it",
+fn counter_advice(name: Str, counter: Counter, stepping: Stepping) -> List<Text> {
+  var lines: List<Text> = [
+    "counter {name}: it moves equally in every pass; work it out from the pass's number",
   ]
+
+  if not stepping.is_whole {
+    lines.push(
+      "  its step isn't whole, so that can round differently; check any test or index that uses it"
+    )
+  }
+
+  if counter.is_step_set {
+    lines.push(
+      "  its step is set during the loop; check that it would move equally with other data"
+    )
+  }
+
+  lines
 }
 
 fn Report.scratch(self, name: Str, cells: Str, usage: Usage) -> List<Text> {

@@ -10,8 +10,8 @@ type Motion {
 // A name's value counts as whole until it's seen not to be.
 fn possible_counters(written: Loop) -> Map<VariableId, Stepping> {
   var counters = Map<VariableId, Stepping>()
-  for variable, step in written.counters {
-    counters[variable] = match step {
+  for variable, counter in written.counters {
+    counters[variable] = match counter.step {
       :constant(value) => Stepping { is_named: false, is_whole: is_whole(value) }
       :name(_, _) => Stepping { is_named: true, is_whole: true }
     }
