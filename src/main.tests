@@ -1525,3 +1525,42 @@ test "a step can be set during an outer loop, and not during the inner one" with
 
   expect_report(source, 2, expected)
 }
+
+test "huge steps don't hide an uneven one, but equal steps of any size make a counter"
+    with scenarios {
+  source = """
+    var t = -100
+    var b[6]
+    fn step(h) \{ t += h }
+    for i in 0..6 \{ b[i] = t  step(pow(2, 53))  step(i % 2)  step(-pow(2, 53)) }
+    print b[0], b[1], b[2], b[3], b[4], b[5]
+    var mole = 6e23
+    var ions
+    for k in 0..4 \{ ions += mole  b[k] = ions }
+    """
+
+  expected = """
+    -100 -100 -99 -99 -98 -98
+
+    This evidence covers only this run of 135 steps.
+    Other inputs, sizes or branches may have dependencies that it didn't.
+
+    rank  loop   at    work     gain  verdict
+       1  for k  8:1  15.6%   1.08x   safe with changes
+       2  for i  4:1  71.9%  (1.55x)  blocked by t
+
+    Gain is how much the whole model could speed up, with that loop on 2 cores.
+    It's in parentheses if the loop isn't known to be safe. Work includes inner loops.
+
+    1. for k at 8:1: safe with changes (4 passes in 1 run)
+       counter ions: it moves equally in every pass; work it out from the pass's number
+
+    2. for i at 4:1: blocked (6 passes in 1 run)
+       obstacle t: a pass reads what an earlier pass wrote
+         pass 1 (i = 0) adds to t at 3:14
+         pass 2 (i = 1) reads t at 4:24
+         distance 1 pass, in run 1; the nearest of 5 seen
+    """
+
+  expect_report(source, 2, expected)
+}
