@@ -1,6 +1,7 @@
 // These tests run the real main on a simulated machine.
 import server/scenarios { CommandResult, run_command }
 import ./audit { audit }
+import ./huge_steps { huge_step_model }
 import ./interpreter { interpret }
 import ./plain_gain { plain_estimates }
 import ./plain_updates { audit_updates }
@@ -705,6 +706,33 @@ test "a `while` loop's test can set a step" with scenarios {
   with_model(`var t var d fn more() { d = 2  return t < 9 } while more() { t += d }`, () => {
     expect run_command("model").stdout.count(step_is_set) == 1
   })
+}
+
+test "a counter's whole steps have exactly the same total in each finished pass" (batch: u32)
+    with scenarios {
+  set_time_limit(120s)
+  models = List.filled_by(20, i => huge_step_model(20 * Int(batch) + i))
+  with_reports(models.map(model => model.source), "", (source, entries) => {
+    model = models.first_where(one => one.source == source) else panic("a model is missing")
+    for index, runs in model.runs {
+      entry = entries.first_where(one => one.index == index) else panic("a loop is missing")
+      if entry.lists("counter", "t") {
+        for run in runs {
+          expect Set.of(run.finished().map(steps => steps.sum())).size <= 1
+        }
+      }
+
+      role = if runs.all(run => run.makes_counter()) { "counter" } else { "obstacle" }
+      expect entry.lists(role, "t")
+    }
+  })
+}
+
+// The drawn test would pass without this, and show nothing.
+test "runs with and without huge totals make counters, and obstacles too" {
+  runs = List.filled_by(200, huge_step_model).flat_map(model => model.runs["i"])
+  outcome = (each(true, false), each(true, false))
+  expect runs.count(run => (run.gets_huge(), run.makes_counter()) == outcome) >= 10
 }
 
 fn expect_report(source: Str, cores: Int, expected: Str) {
