@@ -22,6 +22,8 @@ None.
 8. However a safe loop's passes are shared among cores, following the advice gives the same maxima,
    minima and companions, ties included, and the same products apart from rounding and overflow.
 9. A counter whose step is set during the loop is never listed without the warning that says so.
+10. If a listed counter's steps are all whole, they have exactly the same total in every finished pass
+    of a run.
 
 ## Other rules
 - A model is written in the scout's own language, so one in Fortran or C has to be ported first.
@@ -62,6 +64,8 @@ None.
 - The name's value may differ between runs, and within a pass, so long as the steps of each pass of a run add
   up to exactly the same distance, which isn't NaN. So `for j in 0..3 { t += j }` can make `t` a counter of the
   loop around it. If the pass that leaves makes fewer steps, it has to end between 0 and that distance.
+- The limit of 2^53 on unequal steps goes by the total since the pass began. It covers the pass that leaves
+  the loop, even in a run that finishes no pass.
 - The pass that leaves a loop may step a counter less often than the others do. If it steps it more
   often, it isn't a counter. How often passes step a counter may differ from one run to the next.
 - Only a counter's step decides whether it's warned of rounding, and not its starting value, how often a

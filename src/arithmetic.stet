@@ -58,7 +58,7 @@ fn flag(is_true: Bool) -> F64 {
 }
 
 // Beyond this, a float can't count in ones.
-const max_whole = 1 << 53
+pub const max_whole = 1 << 53
 
 // Returns none for a fraction, and for a number that's too large to count with.
 pub inline fn whole(x: F64) -> Int? {

@@ -190,12 +190,19 @@ fn Run.steps_evenly(self, address: Address) -> Bool {
 fn Run.moves_evenly(self, address: Address) -> Bool {
   steps = @steps(address)
   passes = List.filled_by(@pass, i => steps.filter(step => step.access.pass == i + 1))
+  if steps.any(step => step.amount != steps[0].amount) and passes.any(gets_huge) { return false }
   stride = passes[0].sum(step => step.amount)
   passes[1..].all(pass => {
     moved = pass.sum(step => step.amount)
     moved == stride
       or (pass.size < passes[0].size and moved.abs() <= stride.abs() and not (moved * stride < 0.0))
   })
+}
+
+fn gets_huge(steps: [Touch]) -> Bool {
+  any count in 1..=steps.size {
+    steps[..count].sum(step => step.amount).abs() >= F64(1 << 53)
+  }
 }
 
 fn split_into_runs(events: [Event]) -> List<Run> {

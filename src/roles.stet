@@ -3,8 +3,8 @@ part of watcher
 
 // How a variable has moved, in the open runs that have a stride for it.
 type Motion {
-  distances: List<F64> = [],  // In the present pass of each of those runs, outermost first.
-  last_fraction: Tick = 0,    // When its step last wasn't whole.
+  travels: List<Travel> = [],  // In each of those runs, outermost first.
+  last_fraction: Tick = 0,     // When its step last wasn't whole.
 }
 
 // A name's value counts as whole until it's seen not to be.
@@ -26,19 +26,18 @@ fn Watcher.follow_counters(edit self, id: LoopId) {
   for variable, stepping in @loops[id].even_counters {
     if stepping.is_named {
       run.strides.push(Stride(variable, @additions[variable]))
-      @motions[variable].distances.push(0.0)
+      @motions[variable].travels.push(Travel())
     } else {
       run.tallies.push(Tally(variable, @additions[variable]))
     }
   }
 }
 
-// Each pass adds up its own steps from 0, so that the same steps always round alike.
 inline fn Watcher.note_step(edit self, variable: VariableId, amount: F64) {
   @additions[variable] += 1
   edit motion = @motions[variable]
-  if motion.distances.is_empty() { return }
-  for edit distance in motion.distances { distance += amount }
+  if motion.travels.is_empty() { return }
+  for edit travel in motion.travels { travel.add(amount) }
   if not is_whole(amount) { motion.last_fraction = @nest.now }
 }
 
@@ -53,9 +52,10 @@ fn Watcher.judge_counters(edit self, ended: Run, run_start: Tick) {
   for stride in ended.strides {
     variable = stride.tally.variable
     edit motion = @motions[variable]
-    distance = motion.distances.pop() else panic("each stride has a distance")
+    var travel = motion.travels.pop() else panic("each stride has its travel")
     if motion.last_fraction >= run_start { counters[variable].is_whole = false }
-    if not stride.ends_evenly(@additions[variable], distance) { _ = counters.swap_remove(variable) }
+    is_even = stride.ends_evenly(@additions[variable], travel.end_pass())
+    if not is_even or travel.may_hide_step() { _ = counters.swap_remove(variable) }
   }
 }
 

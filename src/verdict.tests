@@ -165,6 +165,14 @@ test "equal steps are equal however they round, and however inner loops group th
     == "safe with changes, k counter"
 }
 
+test "an infinite total hides a step too, and a huge one hides a fraction" {
+  stepping = `fn f(d) { k += d } for i in 0..9 { a[i] = k f(FIRST) f(SECOND) }`
+  first = each("1 / 0", "-1 / 0", "1e308", "-6e23")
+  model = stepping.replace("FIRST", first)
+  expect judged(model.replace("SECOND", each("i", "i / 10"))) == "blocked, k obstacle(flow)"
+  expect judged(model.replace("SECOND", first)) == "safe with changes, k counter"
+}
+
 test "the pass that leaves a loop may stop short, but it can't change the step" {
   expect judged(`t = 2 for i in 0..9 { a[i] = k k += t if i == 8 { break } k += t }`)
     == "safe with changes, k counter"

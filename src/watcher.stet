@@ -14,6 +14,7 @@ import ./schedule { Schedule }
 import ./stamp { Stamp, Tick, is_addition, pack, site_of, tick_of, untouched }
 import ./stride { Stride }
 import ./tally { Tally }
+import ./travel { Travel }
 
 type Run {
   id: LoopId,
@@ -130,8 +131,8 @@ pub Watcher is Observer {
     for edit tally in run.tallies { tally.next_pass(@additions[tally.variable]) }
     for edit stride in run.strides {
       variable = stride.tally.variable
-      edit distances = @motions[variable].distances
-      stride.next_pass(@additions[variable], replace(edit distances[distances.size - 1], 0.0))
+      edit travels = @motions[variable].travels
+      stride.next_pass(@additions[variable], travels[travels.size - 1].end_pass())
     }
   }
 

@@ -1,4 +1,5 @@
 import ./compiler
+import ./huge_steps { huge_step_model }
 import ./machine
 import ./plain_watcher { plain_evidence }
 import ./random_models { models_in }
@@ -91,7 +92,8 @@ test "each of many uses is listed once, from however many loops it's reached" {
 
 test "the stamps give just the evidence that a search of the whole trace does" (batch: u32) {
   set_time_limit(120s)
-  for source in models_in(batch) + updating_models_in(batch).map(model => model.source) {
+  updating = updating_models_in(batch).map(model => model.source)
+  for source in models_in(batch) + updating + [huge_step_model(batch).source] {
     program = compiler.compile(source)
     var recorder = Trace {}
     _ = machine.run(program, edit recorder, max_steps, _ => {})
