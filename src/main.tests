@@ -1592,3 +1592,40 @@ test "huge steps don't hide an uneven one, but equal steps of any size make a co
 
   expect_report(source, 2, expected)
 }
+
+test "a companion that reads a cell that the test doesn't is listed with a warning" with scenarios {
+  source = """
+    var a[4] = 1
+    a[1] = 9
+    var peak
+    var after
+    var twice
+    var at
+    for i in 0..4 \{
+      if a[i] > peak \{ peak = a[i]  after = a[i + 1]  twice = 2 * a[i]  at = i }
+    }
+    print peak, after, twice, at
+    """
+
+  expected = """
+    9 1 18 1
+
+    This evidence covers only this run of 55 steps.
+    Other inputs, sizes or branches may have dependencies that it didn't.
+
+    rank  loop   at    work    gain  verdict
+       1  for i  7:1  74.5%  1.90x   safe with changes
+
+    Gain is how much the whole model could speed up, with that loop on 4 cores.
+    It's in parentheses if the loop isn't known to be safe. Work includes inner loops.
+
+    1. for i at 7:1: safe with changes (4 passes in 1 run)
+       maximum peak: passes only raise it; keep a maximum on each core
+       companion after: it goes with peak; on a tie, keep the earliest pass's
+         it reads a cell that the test doesn't; check that the index is good in every pass
+       companion twice: it goes with peak; on a tie, keep the earliest pass's
+       companion at: it goes with peak; on a tie, keep the earliest pass's
+    """
+
+  expect_report(source, 4, expected)
+}
