@@ -1,6 +1,7 @@
 // These tests run the real main on a simulated machine.
 import server/scenarios { CommandResult, run_command }
 import ./audit { audit }
+import ./companion_models { companion_model }
 import ./huge_steps { huge_step_model }
 import ./interpreter { interpret }
 import ./plain_gain { plain_estimates }
@@ -270,6 +271,44 @@ test "the updating models have each of those findings in a safe loop" with scena
       expect seen.contains("with {name}; on a tie, keep the {tie}")
     }
   }
+}
+
+const reads_other_cell =
+  "it reads a cell that the test doesn't; check that the index is good in every pass"
+
+// Checks each companion's warning, and returns whether its formula fails in some pass.
+fn audit_companions(seed: Int) -> List<Bool> {
+  model = companion_model(seed)
+  scenarios.write_file("model", model.source)
+  entries = read_report(model.source, run_command("model").stdout)
+  model.companions.map(companion => {
+    details = entries[0].item("companion", companion.name)?.details else panic("it's missing")
+    warnings: List<Text> = if companion.has_other_cell { [reads_other_cell] } else { [] }
+    expect details == warnings
+
+    // Whatever the rule says, an engineer who isn't warned can set it in any pass.
+    scenarios.write_file("model", companion.set_in_every_pass)
+    can_fail = run_command("model").exit_code != 0
+    expect details.has(reads_other_cell) or not can_fail
+    can_fail
+  })
+}
+
+test "a companion is warned of exactly when its formulas have a cell that the test lacks" (
+  batch: u32,
+) with scenarios {
+  set_time_limit(120s)
+  with_model("", () => {
+    for i in 0..5 { _ = audit_companions(5 * Int(batch) + i) }
+  })
+}
+
+// The drawn test would pass without this, and show nothing.
+test "some drawn companions can be set in every pass, and some can't" with scenarios {
+  with_model("", () => {
+    failures = List.filled_by(40, seed => seed).flat_map(audit_companions)
+    for can_fail in [true, false] { expect failures.count(one => one == can_fail) >= 5 }
+  })
 }
 
 test "stopping a model loses no warning that a variable is read after its loop" (
