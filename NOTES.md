@@ -1,7 +1,8 @@
 # Notes
 
 ## Open questions about the spec
-None.
+- A test may guard one of its own cells, as in `if (i < 3 and a[i + 1]) > m`. A companion that reads `a[i + 1]`
+  then gets no warning, since the cell is in the test, though its index can be bad. Should it get one?
 
 ## Rules that must always hold
 1. A loop is never called safe if one pass reads another's result, apart from the sums, counters,
@@ -21,6 +22,7 @@ None.
 7. A counter whose step isn't whole is never listed without the warning about rounding.
 8. However a safe loop's passes are shared among cores, following the advice gives the same maxima,
    minima and companions, ties included, and the same products apart from rounding and overflow.
+   That's for blocks whose indexes are good in every pass.
 9. A counter whose step is set during the loop is never listed without the warning that says so.
 10. If a listed counter's steps are all whole, they have exactly the same total in every finished pass
     of a run.
@@ -35,6 +37,8 @@ None.
 - A block may set a companion twice. `at = at + 1` reads it, which is another use. Declaring it isn't one.
 - An `if` whose companion has another use isn't an update, so it doesn't count as the "other update" that
   spoils a second `if`. Two that are otherwise sound, and both have companions, spoil each other.
+- For a companion's warning, cells count on both sides of the test, and inside indexes. Spaces and the spelling
+  of a number don't keep cells from being written alike, but `a[i + 1]` and `a[1 + i]` aren't alike.
 - For a maximum or a minimum, 0 and -0 are the same value.
 - A `break` isn't an obstacle. A loop whose end isn't known when it starts is at best "safe with
   changes", and the report says why.

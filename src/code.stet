@@ -66,6 +66,9 @@ pub data Update {
 
   // The other variables that an `if` sets, each with the sites in its block that only store to it.
   companions: Map<VariableId, Set<SiteId>> = Map(),
+
+  // The companions that are set by a formula that has an array's cell that isn't in the test.
+  reading_other_cells: Set<VariableId> = Set(),
 }
 
 pub data Variable {

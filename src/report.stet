@@ -1,7 +1,7 @@
 // Words the ranking for an engineer: a table of all the loops, and then what was found in each.
 import scan { LineIndex }
 import unicode
-import ./code { Address, Counter, Program, SiteId, Variable }
+import ./code { Address, Counter, Program, SiteId, Tie, Variable, VariableId }
 import ./evidence { Access, Dependency, DependencyKind, Stepping, Usage }
 import ./gain { Cores, speedup }
 import ./machine { Outcome }
@@ -107,10 +107,7 @@ fn Report.finding(self, found: Finding, entry: Assessment) -> List<Text> {
     :reduction(kind) => [
       "{kind.name} {name}: passes only {kind.verb} {totals}; keep a {kind.name} on each core",
     ]
-    :companion(leader, tie) => {
-      goes_with = @program.variables[leader].name
-      ["companion {name}: it goes with {goes_with}; on a tie, keep the {tie.name} pass's"]
-    }
+    :companion(leader, tie) => @companion(found, leader, tie)
     :obstacle(kind) => @obstacle(found, kind, @program.loops[entry.id].index)
   }
 }
@@ -133,6 +130,15 @@ fn counter_advice(name: Str, counter: Counter, stepping: Stepping) -> List<Text>
   }
 
   lines
+}
+
+fn Report.companion(self, found: Finding, leader: VariableId, tie: Tie) -> List<Text> {
+  name = @program.variables[found.variable].name
+  goes_with = @program.variables[leader].name
+  advice = "companion {name}: it goes with {goes_with}; on a tie, keep the {tie.name} pass's"
+  updates = found.updating else panic("a companion has its leader's update")
+  if not @program.updates[updates.first].reading_other_cells.has(found.variable) { return [advice] }
+  [advice, "  it reads a cell that the test doesn't; check that the index is good in every pass"]
 }
 
 fn Report.scratch(self, name: Str, cells: Str, usage: Usage) -> List<Text> {

@@ -60,8 +60,21 @@ fn Compiler.note_replacement(
   }
 
   if own_stores is [store] and not @calls_own_function(compared) {
-    @note_update(@site_of(cell), Update { kind, store, tie, companions })
+    reading_other_cells = @set_from_other_cells(body, compared.cells().union(rival.cells()))
+    @note_update(@site_of(cell), Update { kind, store, tie, companions, reading_other_cells })
   }
+}
+
+// Returns the variables that a block sets by a formula that has any cell but these.
+fn Compiler.set_from_other_cells(self, body: [Statement], cells: Set<Text>) -> Set<VariableId> {
+  var found = Set<VariableId>()
+  for statement in body {
+    if statement.action is :assign(target, value) and not cells.has_all(value.cells()) {
+      found.add(@program.sites[@site_of(target)].variable)
+    }
+  }
+
+  found
 }
 
 fn Compiler.calls_own_function(self, formula: Expression) -> Bool {

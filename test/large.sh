@@ -54,7 +54,21 @@ expect_text out "it isn't a product: the loop also uses it at 1048577:9"
 "$PROGRAM" model > out
 [ "$(grep -c 'it goes with peak' out)" = 300000 ]
 
-# So are as many counters as a model can step by a name, though not where the name changes.
+# One other cell is found among as many as a test and its companions can have.
+{
+  echo 'var a[260001] = 1 var peak var same var other for i in 0..3 { if i'
+  seq 260000 | sed 's/.*/+ a[&]/'
+  for opening in '> peak { peak = i' 'same = i' 'other = i'; do
+    echo "$opening"
+    seq 260000 | sed 's/.*/+ a[&]/'
+  done
+  echo '+ a[0] } }'
+} > model
+"$PROGRAM" model > out
+[ "$(grep -c 'it goes with peak' out)" = 2 ]
+[ "$(grep -c 'it reads a cell' out)" = 1 ]
+
+# As many counters as a model can step by a name are listed, though not where the name changes.
 {
   seq 524288 | sed 's/.*/var t&/'
   echo 'fn advance(dt) {'
@@ -63,6 +77,7 @@ expect_text out "it isn't a product: the loop also uses it at 1048577:9"
 } > model
 "$PROGRAM" model > out
 [ "$(grep -c '^   counter' out)" = 524288 ]
+[ "$(grep -c 'its step is set' out)" = 524288 ]
 [ "$(grep -c '^   obstacle' out)" = 524288 ]
 
 # The last site that a stamp can name is cited, and one more is refused.
