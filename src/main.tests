@@ -1668,3 +1668,39 @@ test "a companion that reads a cell that the test doesn't is listed with a warni
 
   expect_report(source, 4, expected)
 }
+
+test "a `return` that ends its line doesn't run the next one" with scenarios {
+  source = """
+    var tank = 5
+    var b[4]
+    fn flush() \{ tank = 0  return 1 }
+    fn fill(k) \{
+      b[k] = tank
+      return  # no flushing for now
+      flush()
+    }
+    fn spare() \{
+      return tank +
+        1
+    }
+    for i in 0..4 \{ fill(i) }
+    print tank, b[3], spare()
+    """
+
+  expected = """
+    5 5 6
+
+    This evidence covers only this run of 42 steps.
+    Other inputs, sizes or branches may have dependencies that it didn't.
+
+    rank  loop   at     work    gain  verdict
+       1  for i  13:1  59.5%  1.40x   independent
+
+    Gain is how much the whole model could speed up, with that loop on 2 cores.
+    It's in parentheses if the loop isn't known to be safe. Work includes inner loops.
+
+    1. for i at 13:1: independent (4 passes in 1 run)
+    """
+
+  expect_report(source, 2, expected)
+}
