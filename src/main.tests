@@ -4,6 +4,7 @@ import ./audit { audit }
 import ./companion_models { companion_model }
 import ./huge_steps { huge_step_model }
 import ./interpreter { interpret }
+import ./layouts { lay_out }
 import ./plain_gain { plain_estimates }
 import ./plain_updates { audit_updates }
 import ./printed_report { Entry, between, read_report }
@@ -339,6 +340,15 @@ test "a report or a complaint is the same however the model was saved" (seed: u3
         expect run_command("model") == expected
       }
     }
+  })
+}
+
+test "a line break ends a `return` that it follows, and is a space anywhere else" (seed: u32)
+    with scenarios {
+  source = random_model(seed) + ` fn stop() { print x return } stop()`
+  with_model(lay_out(source, seed), () => {
+    printed = interpret(source).printed.join("\n")
+    expect run_command("model").stdout.starts_with(printed + "\n\nThis evidence")
   })
 }
 
