@@ -84,6 +84,8 @@
   is `s = s + f()`, if `f` can write `s`, or an addition in two statements, as in `let t = s + x  s = t`.
 - `s += f()` and its like read `s` after the call, so no call keeps `m *= f()` from being an update.
 - A loop that can print is at best "safe with changes".
+- Statements after a `return` count like any others that didn't run. They're checked for mistakes, and a loop
+  can still assign or print by them.
 - `%` takes the sign of its divisor. Dividing by 0 gives an infinity or NaN, and isn't a mistake.
 - A line ends with LF, CR LF or CR. Columns count characters, and not a byte-order mark.
 - A model that fails as it runs, as with a bad index, gets no report.

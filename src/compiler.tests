@@ -107,6 +107,13 @@ test "`return` leaves the function's loops, and no others" {
   expect program.loops.map(each_loop => each_loop.exit_at) == [35, 25, none]
 }
 
+test "a `return` only has a value that begins on its line" {
+  expect output("fn f() \{ return (\n1) +\n2\n* 3 } print f()") == "7"
+  expect output("fn g() \{ return 1 } fn f() \{ return\ng() } print f()")
+    == "`f` doesn't always return a value"
+  expect output(each("return", "return # 1", "return\n")) == "`return` isn't in a function"
+}
+
 test "misplaced control is refused" {
   expect output(`fn f() { break } for i in 0..2 { f() }`) == "`break` isn't in a loop"
   expect output("return 1") == "`return` isn't in a function"

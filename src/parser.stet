@@ -1,4 +1,5 @@
-// Reads a model's source by recursive descent. Line breaks count as spaces.
+// Reads a model's source by recursive descent. Its lines end with LF. A line break counts as a
+// space, except just after `return`.
 import scan { Scanner }
 import ./arithmetic { Binary }
 import ./syntax {
@@ -131,7 +132,10 @@ fn parse_for(edit input: Scanner) -> Action {
 }
 
 fn parse_return(edit input: Scanner) -> Action {
-  if input.skip_to_token() == '}' { return :leave_function(none) }
+  start = input.offset()
+  next = input.skip_to_token()
+  ends_line = next is none or input.text_since(start).has('\n')
+  if ends_line or next == '}' { return :leave_function(none) }
   :leave_function(parse_expression(edit input))
 }
 
