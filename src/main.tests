@@ -1714,3 +1714,47 @@ test "a `return` that ends its line doesn't run the next one" with scenarios {
 
   expect_report(source, 2, expected)
 }
+
+test "a later read is never the reason that a scalar isn't scratch" with scenarios {
+  source = """
+    var k = 1
+    var b[4]
+    for s in 0..2 \{
+      for i in 0..4 \{ if s > 0 \{ k = i }  b[i] = k }
+    }
+    print k
+    """
+
+  expected = """
+    3
+
+    This evidence covers only this run of 64 steps.
+    Other inputs, sizes or branches may have dependencies that it didn't.
+
+    rank  loop   at    work     gain  verdict
+       1  for i  4:3  78.1%  (2.46x)  blocked by k
+       2  for s  3:1  89.1%  (1.64x)  blocked by k, b
+
+    Gain is how much the whole model could speed up, with that loop on 8 cores.
+    It's in parentheses if the loop isn't known to be safe. Work includes inner loops.
+
+    1. for i at 4:3: blocked (8 passes in 2 runs)
+       obstacle k: passes write the same cell, so their order decides its value
+         pass 1 (i = 0) writes k at 4:30
+         pass 2 (i = 1) writes k at 4:30
+         distance 1 pass, in run 2; the nearest of 3 seen
+         it isn't scratch: a pass uses a value from before the loop at 4:46
+
+    2. for s at 3:1: blocked (2 passes in 1 run)
+       obstacle k: a pass overwrites what an earlier pass read
+         pass 1 (s = 0) reads k at 4:46
+         pass 2 (s = 1) writes k at 4:30
+         distance 1 pass, in run 1; the nearest of 1 seen
+       obstacle b: passes write the same cell, so their order decides its value
+         pass 1 (s = 0) writes b[0] at 4:39
+         pass 2 (s = 1) writes b[0] at 4:39
+         distance 1 pass, in run 1; the nearest of 4 seen
+    """
+
+  expect_report(source, 8, expected)
+}
