@@ -113,6 +113,25 @@ fn audit_obstacle(source: Str, entry: Entry, item: Item, runs: [Run]) {
       one => one.touches.any(touch => touch.at == at and touch.cell.name == item.name)
     )
   }
+
+  if item.words.starts_with("passes write the same cell") {
+    audit_reason(source, item, later.indexes.is_empty(), runs)
+  }
+}
+
+// Only a value from before the loop keeps a scalar from being scratch. Where that's the reason for
+// any variable, some run has to read a cell at that place before it has written it.
+fn audit_reason(source: Str, item: Item, is_scalar: Bool, runs: [Run]) {
+  reasons = item.details.filter(line => line.starts_with("it isn't scratch: "))
+  inputs = reasons.filter(line => line.contains("a pass uses a value from before the loop at "))
+  if is_scalar { expect reasons == inputs and inputs.size == 1 }
+  for line in inputs {
+    at = offset_of(source, after(line, " at "))
+    expect runs.any(run => histories(run).any((_, history) => {
+      first_write = history.find_where(touch => touch.writes) else history.size
+      history[..first_write].any(touch => touch.at == at)
+    }))
+  }
 }
 
 // Returns how many passes apart each pair of touches is that an obstacle's words describe.

@@ -9,7 +9,7 @@ import ./plain_gain { plain_estimates }
 import ./plain_updates { audit_updates }
 import ./printed_report { Entry, between, read_report }
 import ./random_models { models_in, random_model }
-import ./scripted_models { every_script }
+import ./scripted_models { every_pair_of_runs, every_script }
 import ./stepping_models { has_equal_steps, has_fractional_step, moves_equally, stepping_model }
 import ./updating_models { updating_models_in }
 
@@ -83,6 +83,12 @@ test "an array whose results a copy would lose is an obstacle" with scenarios {
     stdout = run_command("model").stdout
     expect stdout.contains("blocked by c") and stdout.contains("(i = 2) writes c[0] at 1:26")
     expect stdout.contains("it isn't scratch: what the loop writes at 1:36 is read afterward")
+  })
+}
+
+test "that's an array's reason even if it also brings a value into the loop" with scenarios {
+  with_model(`var c[9] for i in 1..9 { c[0] = c[1] } print c[0]`, () => {
+    expect run_command("model").stdout.contains("what the loop writes at 1:26 is read afterward")
   })
 }
 
@@ -201,6 +207,13 @@ test "a report lists just what passes share, and cites what really happened" (ba
 test "so does the report on every way that four passes can use a scalar" with scenarios {
   set_time_limit(120s)
   with_reports(every_script(4), "", (source, entries) => audit_report(source, entries))
+}
+
+test "and on every pair of ways that two runs can use a cell, whether or not it's read afterward"
+    with scenarios {
+  cell = each("x", "a[0]")
+  sources = every_pair_of_runs(cell, each("0", cell))
+  with_reports(sources, "", (source, entries) => audit_report(source, entries))
 }
 
 test "a safe loop that's changed as advised gives the same results backward" (batch: u32)

@@ -41,6 +41,12 @@ pub fn every_script(passes: Int) -> List<Text> {
   scripts.map(script => following([script], "x"))
 }
 
+// Returns a model for each way that two runs can use a cell, if a run's passes all do the same.
+pub fn every_pair_of_runs(cell: Str, results: Str) -> List<Text> {
+  scripts = actions.map(action => List.filled(2, action.replace("CELL", cell)))
+  scripts.flat_map(first => scripts.map(second => following([first, second], results)))
+}
+
 // `runs` has the statements of each run's passes. The loops begin as those of `random_model` do.
 fn following(runs: [List<Text>], results: Str) -> Text {
   var body = ""
