@@ -79,7 +79,8 @@
   bounds can assign isn't.
 - A scalar isn't a sum if any run of the loop reads or sets it. An array's totals may be other cells in
   each run.
-- A variable isn't scratch if any run of the loop reads its value from before that run.
+- A variable isn't scratch if any run of the loop reads its value from before that run. That's the only
+  reason that's given for a scalar. For an array, a read after the loop is given first.
 - `a[f(i)] = a[f(i)] + 1` isn't a sum if `f` is the model's own function, but `a[f(i)] += 1` is. Nor
   is `s = s + f()`, if `f` can write `s`, or an addition in two statements, as in `let t = s + x  s = t`.
 - `s += f()` and its like read `s` after the call, so no call keeps `m *= f()` from being an update.

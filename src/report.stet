@@ -190,7 +190,9 @@ fn Report.remark(self, found: Finding, kind: DependencyKind) -> Text? {
     return "the loop also reads or sets it at {@site_position(site)}"
   }
 
-  if kind is :output and found.usage.result_site() is some(site) {
+  // A scalar can be scratch though it's read afterward, since its last value can be kept.
+  is_array = not @program.variables[found.variable].extents.is_empty()
+  if kind is :output and is_array and found.usage.result_site() is some(site) {
     return "it isn't scratch: what the loop writes at {@site_position(site)} is read afterward"
   }
 
