@@ -107,6 +107,6 @@ pub data Evidence {
 
   // The loop's counters that all the finished passes of a run stepped equally often, in every run.
   // A pass that left the loop stepped them no more often than that. Those that step by a name
-  // were also moved equally far.
+  // were also moved equally far, and never so far that an unequal step could be hidden.
   even_counters: Map<VariableId, Stepping> = Map(),
 }
