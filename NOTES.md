@@ -1,9 +1,5 @@
 # Notes
 
-## Open questions about the spec
-- A test may guard one of its own cells, as in `if (i < 3 and a[i + 1]) > m`. A companion that reads `a[i + 1]`
-  then gets no warning, since the cell is in the test, though its index can be bad. Should it get one?
-
 ## Rules that must always hold
 1. A loop is never called safe if one pass reads another's result, apart from the sums, counters,
    maxima, minima and products that the report lists for it.
@@ -28,65 +24,64 @@
     of a run.
 
 ## Other rules
+These are the ones that neither SPEC.md nor README.md gives.
+
+### The language
 - A model is written in the scout's own language, so one in Fortran or C has to be ported first.
+- A model that fails as it runs, as with a bad index, gets no report.
+- A line ends with LF, CR LF or CR. Columns count characters, and not a byte-order mark.
+- `%` takes the sign of its divisor. Dividing by 0 gives an infinity or NaN, and isn't a mistake.
+- A `let` whose formula is constant is a constant.
+- A variable that's declared in a loop or a function is new each time, so passes don't share it.
+- `s += f()` and its like read `s` after the call, so no call keeps `a[f(i)] += 1` from being a sum, or
+  `m *= f()` from being an update.
+- Statements after a `return` count like any others that didn't run. They're checked for mistakes, and a loop
+  can still assign or print by them.
+
+### Loops, obstacles and gains
+- A loop in a function has one verdict for all its callers, and one blocked run blocks it.
+- A `break` isn't an obstacle. A loop that can print, or whose end isn't known when it starts, is at best
+  "safe with changes", and the report says why.
+- A `while` loop's test belongs to the pass that it begins, but a `for` loop's own bounds are outside that loop.
+  So only the test can set a counter's step during the loop, and an obstacle may cite the closing test as one
+  pass more than the loop made.
+- A variable has at most one obstacle in a loop. Reading another pass's result comes first, then a
+  total that's also read or set, an overwritten read, and two writes. `a[i] = a[i - 8] + a[i + 1]` is
+  cited at distance 8, and its overwritten read at distance 1 isn't mentioned.
+- Gain counts every machine step alike, even one that declares a huge array, and takes cores to cost nothing to
+  start. The gains of loops that nest don't add up.
+
+### Sums and scratch
+- An addition in two statements, as in `let t = s + x  s = t`, isn't a sum.
+- A scalar isn't a sum if any run of the loop reads or sets it. An array's totals may be other cells in each
+  run, but a pass's own subtotal counts as one: `q[i] += x  q[n] += q[i]` is blocked, though only `q[n]` is shared.
+- A variable isn't scratch if any run of the loop reads its value from before that run, in any cell. That's the
+  only reason that's given for a scalar. For an array, a read after the loop is given first, and cells that are
+  sums count for neither reason.
+
+### Counters
+- `t += (dt)` and `t = t + dt + dt` step by a name. `t += -dt`, `t = dt + dt + t` and `t += t` don't.
+  Two functions' parameters are different names, and so are `dt` and `let d = dt`.
+- A scalar that only some passes step, or whose step is neither a constant nor a single name, is a sum if no pass
+  reads it, and an obstacle if one does.
+- How often passes step a counter may differ from one run to the next. A name's value may differ even within a
+  pass, so long as the steps of each pass of a run add up to exactly the same distance, which isn't NaN. So
+  `for j in 0..3 { t += j }` can make `t` a counter of the loop around it.
+- The pass that leaves a loop may step a counter less often than the others do, but never more often. If it makes
+  fewer steps by a name, their total has to be between 0 and the others'. The limit of 2^53 on unequal steps
+  covers that pass too, even in a run that finishes no pass.
+- Only a counter's step decides whether it's warned of rounding, and not how often a pass steps it or the loop's
+  verdict. `t = t + 0.5 + 0.5` steps twice by 0.5. An infinite step isn't whole.
+
+### Updates and companions
 - An `if` with an empty `else` isn't an update, and nor is an `else if`. One inside an `else { }` can be.
-- `m = x % 3 * m` is a product. `m = m * x % 3` and `m = -m * x` aren't, and nor is anything that has `m`
-  as a factor of a divisor, such as `m = x / (y / m)` or `m /= m`. `m /= m + 1` is one, with another use.
-- If an update has `m` twice, as in `m = max(m, m)`, the second is the other use.
 - An update by an `if` has run once its test has, even if its block never did.
+- `m = x % 3 * m` is a product. `m = m * x % 3` and `m = -m * x` aren't, and nor is anything that has `m`
+  as a factor of a divisor, such as `m = x / (y / m)` or `m /= m`.
+- If an update has `m` twice, as `m = max(m, m)` and `m /= m + 1` do, the second is the other use.
+- For a maximum or a minimum, 0 and -0 are the same value.
 - A block may set a companion twice. `at = at + 1` reads it, which is another use. Declaring it isn't one.
 - An `if` whose companion has another use isn't an update, so it doesn't count as the "other update" that
   spoils a second `if`. Two that are otherwise sound, and both have companions, spoil each other.
 - For a companion's warning, cells count on both sides of the test, and inside indexes. Spaces and the spelling
   of a number don't keep cells from being written alike, but `a[i + 1]` and `a[1 + i]` aren't alike.
-- For a maximum or a minimum, 0 and -0 are the same value.
-- A `break` isn't an obstacle. A loop whose end isn't known when it starts is at best "safe with
-  changes", and the report says why.
-- An array isn't scratch if some of its cells bring values into the loop or take results out. Cells
-  that are sums don't count.
-- An array isn't a sum if a pass looks at a subtotal of its own in it. `q[i] += x  q[n] += q[i]` is
-  blocked, though only `q[n]` is shared.
-- Declaring an array is one step whatever its size, both for the gain and for `--max-steps`.
-- Memory has no limit, so a huge array takes all that there is.
-- Safe loops rank above all others, whose gain isn't possible yet. Ties keep the source's order.
-- Gain counts every machine step alike, and takes cores to cost nothing to start. The gains of loops
-  that nest don't add up.
-- A loop in a function has one verdict for all its callers, and one blocked run blocks it.
-- A variable that's declared in a loop or a function is new each time, so passes don't share it.
-- A variable has at most one obstacle in a loop. Reading another pass's result comes first, then a
-  total that's also read or set, an overwritten read, and two writes. `a[i] = a[i - 8] + a[i + 1]` is
-  cited at distance 8, and its overwritten read at distance 1 isn't mentioned.
-- A `while` loop's test belongs to the pass that it begins, so an obstacle may cite the closing test
-  as one pass more than the loop made.
-- A count that only some passes step is listed as a sum if no pass reads it, and is an obstacle if
-  one does. So is a variable whose step is neither a constant nor a single name.
-- A scalar that's stepped by a name is a counter only if it would otherwise be an obstacle. Every assignment
-  to it in the loop, whether or not it ran, has to use the same declaration of that name, with the same sign.
-  Two functions' parameters are different names, and so are `dt` and `let d = dt`.
-- `t += (dt)` and `t = t + dt + dt` step by a name. `t += -dt`, `t = dt + dt + t` and `t += t` don't. A `let`
-  whose formula is constant is a constant.
-- The name's value may differ between runs, and within a pass, so long as the steps of each pass of a run add
-  up to exactly the same distance, which isn't NaN. So `for j in 0..3 { t += j }` can make `t` a counter of the
-  loop around it. If the pass that leaves makes fewer steps, it has to end between 0 and that distance.
-- The limit of 2^53 on unequal steps goes by the total since the pass began. It covers the pass that leaves
-  the loop, even in a run that finishes no pass.
-- The pass that leaves a loop may step a counter less often than the others do. If it steps it more
-  often, it isn't a counter. How often passes step a counter may differ from one run to the next.
-- Only a counter's step decides whether it's warned of rounding, and not its starting value, how often a
-  pass steps it or the loop's verdict. `t = t + 0.5 + 0.5` steps twice by 0.5. An infinite step isn't whole.
-  A name gets that warning if any step that ran in the loop, in any run, wasn't whole.
-- A step that a `while` loop's test can assign is set during that loop. One that only a `for` loop's own
-  bounds can assign isn't.
-- A scalar isn't a sum if any run of the loop reads or sets it. An array's totals may be other cells in
-  each run.
-- A variable isn't scratch if any run of the loop reads its value from before that run. That's the only
-  reason that's given for a scalar. For an array, a read after the loop is given first.
-- `a[f(i)] = a[f(i)] + 1` isn't a sum if `f` is the model's own function, but `a[f(i)] += 1` is. Nor
-  is `s = s + f()`, if `f` can write `s`, or an addition in two statements, as in `let t = s + x  s = t`.
-- `s += f()` and its like read `s` after the call, so no call keeps `m *= f()` from being an update.
-- A loop that can print is at best "safe with changes".
-- Statements after a `return` count like any others that didn't run. They're checked for mistakes, and a loop
-  can still assign or print by them.
-- `%` takes the sign of its divisor. Dividing by 0 gives an infinity or NaN, and isn't a mistake.
-- A line ends with LF, CR LF or CR. Columns count characters, and not a byte-order mark.
-- A model that fails as it runs, as with a bad index, gets no report.
