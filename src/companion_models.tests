@@ -1,6 +1,7 @@
 // Writes models with one `if` that sets two companions, and notes the cells in each formula. Every
 // cell holds 1, so in order only the first pass runs the block. Some indexes are bad in later ones.
 import random { Rng }
+import ./picking { pick }
 
 pub data WrittenCompanion {
   name: Text,
@@ -68,5 +69,3 @@ fn draw_formula(edit rng: Rng, indexes: List<Text>, depth: Int) -> Formula {
   if form.starts_with("g[") { cells.push(text) }
   Formula { text, cells }
 }
-
-fn pick(edit rng: Rng, choices: List<Text>) -> Text { choices[rng.below(choices.size)] }

@@ -1,6 +1,7 @@
 // Writes models that step `t` by a parameter, with whole values both small and huge. It keeps each
 // step as an integer, so its totals are exact where the machine's would round.
 import random { Rng }
+import ./picking { pick }
 
 const huge = 1 << 53
 const small_steps = [0, 1, -1, 2]
@@ -62,8 +63,6 @@ fn draw_script(edit rng: Rng, finished: Size) -> Script {
   passes[finished].truncate(pick(edit rng, [0, 0, 1, 2, 4]))
   Script { passes }
 }
-
-fn pick(edit rng: Rng, choices: [Int]) -> Int { choices[rng.below(choices.size)] }
 
 pub fn Script.finished(self) -> [List<Int>] { @passes[..@passes.size - 1] }
 fn Script.steps(self) -> List<Int> { @passes.flat_map(steps => steps) }

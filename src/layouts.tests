@@ -1,5 +1,6 @@
 // Lays a model out afresh, in ways that shouldn't change what it prints.
 import random { Rng }
+import ./picking { pick }
 
 const spaces: List<Text> = [" ", "  ", "\t"]
 
@@ -44,5 +45,3 @@ fn line_break(edit rng: Rng) -> Text {
 
   text
 }
-
-fn pick(edit rng: Rng, choices: List<Text>) -> Text { choices[rng.below(choices.size)] }

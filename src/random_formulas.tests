@@ -1,5 +1,6 @@
 // Writes formulas for tests. Unlike the random models, they have fractions.
 import random { Rng }
+import ./picking { pick }
 
 // `shown` prints its argument and returns it, so the order of the terms can be seen.
 const terms: List<Text> = ["0.1", "k / 3", "1e16", "(k - 0.7)", "shown(0.3)", "shown(7)"]
@@ -34,5 +35,3 @@ pub fn random_constant(edit rng: Rng, depth: Int) -> Text {
     else => "({x}) {pick(edit rng, operators)} ({y})"
   }
 }
-
-fn pick(edit rng: Rng, choices: List<Text>) -> Text { choices[rng.below(choices.size)] }

@@ -1,6 +1,7 @@
 // Writes small models for tests. They use few cells, so that passes often meet, and they never use
 // a bad index. Their values are small whole numbers, so a sum is the same in any order.
 import random { Rng }
+import ./picking { pick }
 import ./scripted_models { scripted_model }
 
 type Form =
@@ -55,11 +56,10 @@ pub fn random_model(seed: Int) -> Text {
   f = "fn f(p) \{\n{author.block(2)}}"
   author.writing = :top_level
   body = author.for_loop(3) + author.block(2)
-  results = author.pick(["0", "x, a[0]", "y, a[2], b[3]", "x, y, {array_cells}, {table_cells}"])
+  results =
+    pick(edit author.rng, ["0", "x, a[0]", "y, a[2], b[3]", "x, y, {array_cells}, {table_cells}"])
   "{declarations}\n{g}\n{f}\n{body}print {results}"
 }
-
-fn Author.pick(edit self, choices: List<Text>) -> Text { choices[@rng.below(choices.size)] }
 
 fn Author.block(edit self, depth: Int) -> Text {
   var text = ""
@@ -84,29 +84,30 @@ fn Author.statement(edit self, depth: Int) -> Text {
 
 fn Author.simple_statement(edit self) -> Text {
   cell = @cell()
-  scalar = @pick(["x", "y"])
+  scalar = pick(edit @rng, ["x", "y"])
   term = "{@value()} % 7"
   form = @forms[@rng.below(@forms.size)]
   match form {
     :set => "{cell} = ({@value()} * 3 + {@index()}) % 101"
     :add => @addition(cell, term)
-    :nearly_add => @pick([
+    :nearly_add => pick(edit @rng, [
       "{cell} = {term} - {cell}",
       "{cell} = {@cell()} + {term}",
       "{cell} = {cell} % 5 + {term}",
       "{cell} = {cell} + {cell} % 7",
       "{cell} = {cell} * -1",
     ])
-    :scale => @pick(["{cell} *= {@value()} % 3 - 1", "{cell} *= -1", "{cell} /= -1"])
+    :scale => pick(edit @rng, ["{cell} *= {@value()} % 3 - 1", "{cell} *= -1", "{cell} /= -1"])
     :raise => @extreme("max", ">", cell, term)
     :lower => @extreme("min", "<", cell, term)
     :step => @step(cell)
-    :step_and_read => @pick(["{@step(scalar)} {@read(scalar)}", "{@read(scalar)} {@step(scalar)}"])
+    :step_and_read =>
+      pick(edit @rng, ["{@step(scalar)} {@read(scalar)}", "{@read(scalar)} {@step(scalar)}"])
     :read => @read(cell)
     :set_and_read => "{cell} = {@index()} {@read(cell)}"
     :fill => {
-      array = @pick(["a", "b"])
-      "{array}[0] = {@index()} {array}[1 + {@offset(3)}] {@pick(["=", "+="])} {array}[0]"
+      array = pick(edit @rng, ["a", "b"])
+      "{array}[0] = {@index()} {array}[1 + {@offset(3)}] {pick(edit @rng, ["=", "+="])} {array}[0]"
     }
     :own_variable => {
       name = @new_name()
@@ -119,7 +120,7 @@ fn Author.simple_statement(edit self) -> Text {
 }
 
 fn Author.addition(edit self, cell: Str, term: Str) -> Text {
-  @pick([
+  pick(edit @rng, [
     "{cell} += {term}",
     "{cell} += {term}",
     "{cell} -= {term}",
@@ -131,7 +132,7 @@ fn Author.addition(edit self, cell: Str, term: Str) -> Text {
 }
 
 fn Author.extreme(edit self, function: Str, beats: Str, cell: Str, term: Str) -> Text {
-  @pick([
+  pick(edit @rng, [
     "{cell} = {function}({cell}, {term})",
     "{cell} = {function}({term}, {function}(3, {cell}))",
     "if {term} {beats} {cell} \{ {cell} = {term} }",
@@ -140,7 +141,7 @@ fn Author.extreme(edit self, function: Str, beats: Str, cell: Str, term: Str) ->
 
 // Passes that take different branches step it equally often, though perhaps not equally far.
 fn Author.step(edit self, cell: Str) -> Text {
-  amount = @pick(["1", "1", "1", "2"])
+  amount = pick(edit @rng, ["1", "1", "1", "2"])
   step = @addition(cell, amount)
   if @rng.chance(0.9) { step } else { "if {@condition()} \{ {step} } else \{ {cell} += 1 }" }
 }
@@ -150,7 +151,7 @@ fn Author.read(edit self, cell: Str) -> Text { "let {@new_name()} = {cell}" }
 // The pass that leaves may step a counter on its way out.
 fn Author.exit(edit self, counter: Str) -> Text {
   if @indexes.is_empty() { return "" }
-  leave = @pick([
+  leave = pick(edit @rng, [
     "break",
     match @writing {
       :g => "return 1"
@@ -164,7 +165,7 @@ fn Author.exit(edit self, counter: Str) -> Text {
 
 fn Author.for_loop(edit self, depth: Int) -> Text {
   @names += 1
-  first = @pick(["0", "0", "1", "-2", "7", @index()])
+  first = pick(edit @rng, ["0", "0", "1", "-2", "7", @index()])
   end = if @rng.chance(0.15) { "{@index()} % 5" } else { "{first} + {@rng.below(5)}" }
   header = "for i{@names} in {first}..{end} \{ let j{@names} = i{@names}\n"
   @indexes.push("j{@names}")
@@ -180,7 +181,11 @@ fn Author.new_name(edit self) -> Text {
 
 fn Author.condition(edit self) -> Text {
   plain = "{@index()} % 3 == {@rng.below(3)}"
-  if @rng.chance(0.8) { plain } else { "{plain} {@pick(["and", "or not"])} {@value()} % 2" }
+  if @rng.chance(0.8) {
+    plain
+  } else {
+    "{plain} {pick(edit @rng, ["and", "or not"])} {@value()} % 2"
+  }
 }
 
 fn Author.value(edit self) -> Text {
@@ -209,5 +214,5 @@ fn Author.offset(edit self, extent: Int) -> Text {
 
 fn Author.index(edit self) -> Text {
   other = if @writing is :top_level { "1" } else { "p" }
-  @pick(@indexes + @indexes + [other])
+  pick(edit @rng, @indexes + @indexes + [other])
 }

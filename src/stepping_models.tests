@@ -1,6 +1,7 @@
 // Writes models that step `t` by names whose values may change, and notes how each loop assigns to
 // it. Their values are multiples of a half, so nothing rounds.
 import random { Rng }
+import ./picking { pick }
 import ./audit { follows_pass_number }
 import ./interpreter { Run, Touch }
 
@@ -26,20 +27,21 @@ const named_steps: List<Text> = [
 
 pub fn stepping_model(seed: Int) -> SteppingModel {
   var author = Author { rng: random.new(seed), usual_step: "", open_loops: ["r", "i"] }
-  author.usual_step = author.pick(named_steps)
+  author.usual_step = pick(edit author.rng, named_steps)
   author.set_names.add(("r", "r"))
   for name in ["i", "own"] { author.note_set(name) }
-  after_run = author.pick(["", "", "dt += 0.5", "print t"])
+  after_run = pick(edit author.rng, ["", "", "dt += 0.5", "print t"])
   if after_run.starts_with("dt") { author.set_names.add(("r", "dt")) }
 
+  dt = pick(edit author.rng, ["0", "2", "-1", "0.5"])
   marked = """
-    var t = 0.5 var dt = {author.pick(["0", "2", "-1", "0.5"])} var cells[1] = 2 let gap = dt + 1
+    var t = 0.5 var dt = {dt} var cells[1] = 2 let gap = dt + 1
     fn advance(p) \{ t += p@ }
     fn also_advance(p) \{ t += p@ }
     fn look() \{ return t }
     fn retune(p) \{ dt = p }
     for r in 0..{1 + author.rng.below(3)} \{
-    for i in 0..{author.pick(["2", "3", "4", "1 + r"])} \{
+    for i in 0..{pick(edit author.rng, ["2", "3", "4", "1 + r"])} \{
     let own = dt * 0 + {author.value()}
     {author.block()}}
     {after_run} }
@@ -57,8 +59,6 @@ pub fn stepping_model(seed: Int) -> SteppingModel {
   }
 }
 
-fn Author.pick(edit self, choices: List<Text>) -> Text { choices[@rng.below(choices.size)] }
-
 fn Author.new_name(edit self) -> Text {
   @names += 1
   "n{@names}"
@@ -68,7 +68,9 @@ fn Author.note_set(edit self, name: Str) {
   for index in @open_loops { @set_names.add((index, name)) }
 }
 
-fn Author.value(edit self) -> Text { @pick(@open_loops + ["1", "-2", "1.5", "r / 2", "(i == 2)"]) }
+fn Author.value(edit self) -> Text {
+  pick(edit @rng, @open_loops + ["1", "-2", "1.5", "r / 2", "(i == 2)"])
+}
 
 fn Author.block(edit self) -> Text {
   var text = ""
@@ -77,13 +79,13 @@ fn Author.block(edit self) -> Text {
 }
 
 fn Author.statement(edit self) -> Text {
-  condition = "{@pick(copy @open_loops)} == {@rng.below(5)}"
+  condition = "{pick(edit @rng, @open_loops)} == {@rng.below(5)}"
   match @rng.below(13) {
-    0..=3 => "let {@new_name()} = {@pick(["t", "look()"])}"
+    0..=3 => "let {@new_name()} = {pick(edit @rng, ["t", "look()"])}"
     4 => {
       @note_set("dt")
       value = @value()
-      @pick(["dt = {value}", "retune({value})"])
+      pick(edit @rng, ["dt = {value}", "retune({value})"])
     }
     5 => "if {condition} \{ {@statement()} }"
     6 => "if {condition} \{ break }"
@@ -92,7 +94,7 @@ fn Author.statement(edit self) -> Text {
       @open_loops.push(index)
       body = @block()
       _ = @open_loops.pop()
-      "for {index} in 0..{@pick(["2", "3", "i"])} \{\n{body}}"
+      "for {index} in 0..{pick(edit @rng, ["2", "3", "i"])} \{\n{body}}"
     }
     else => @assignment()
   }
@@ -102,18 +104,18 @@ fn Author.assignment(edit self) -> Text {
   step: Text = if @rng.chance(0.85) {
     @usual_step
   } else {
-    @pick(named_steps + ["+ other p", "other", "other"])
+    pick(edit @rng, named_steps + ["+ other p", "other", "other"])
   }
 
   for index in @open_loops { @steps.get_or_insert(index, Set()).add(step) }
   name = step[2..]
   if name is "p" | "other p" { @note_set(name) }
   match step[..] {
-    "other" => @pick(["t += 2", "t += cells[0]", "t += -dt", "t = dt"])
+    "other" => pick(edit @rng, ["t += 2", "t += cells[0]", "t += -dt", "t = dt"])
     "+ p" => "advance({@value()})"
     "+ other p" => "also_advance({@value()})"
-    _ if step.starts_with("-") => @pick(["t -= {name}@", "t = t - {name}@"])
-    else => @pick(["t += {name}@", "t = t + {name}@", "t = {name}@ + t"])
+    _ if step.starts_with("-") => pick(edit @rng, ["t -= {name}@", "t = t - {name}@"])
+    else => pick(edit @rng, ["t += {name}@", "t = t + {name}@", "t = {name}@ + t"])
   }
 }
 

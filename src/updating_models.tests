@@ -1,6 +1,7 @@
 // Writes models that are full of updates, and of statements that nearly are. It knows which are
 // which because it wrote them, so nothing here recognizes a form. Values often tie.
 import random { Rng }
+import ./picking { pick }
 import ./code { Reduction }
 
 // `M` is the target and `C` is a second cell, where an update owns those mentions. `N` and `D` are
@@ -107,5 +108,3 @@ fn UpdatingModel.add_statement(edit self, edit rng: Rng) {
     sets,
   })
 }
-
-fn pick(edit rng: Rng, choices: List<Text>) -> Text { choices[rng.below(choices.size)] }
