@@ -1,8 +1,14 @@
 // Holds what a report says about a loop up against what the plain interpreter saw of its runs.
-import ./interpreter { Cell, Run, Touch }
+import ./interpreter { Cell, Run, Touch, interpret }
 import ./printed_report { Entry, Item, after, between, number, offset_of }
 
-pub fn audit(source: Str, entry: Entry, runs: [Run]) {
+pub fn audit_report(source: Str, entries: [Entry]) {
+  runs = interpret(source).runs
+  expect entries.size == source.count("for ") + source.count("while ")
+  for entry in entries { audit(source, entry, runs.filter(run => run.at == entry.at)) }
+}
+
+fn audit(source: Str, entry: Entry, runs: [Run]) {
   expect entry.runs == runs.size
   expect entry.passes == runs.sum(run => run.passes - Int(not run.is_cut_short))
   if entry.verdict != "blocked" { expect entry.is_safe() == runs.any(run => run.passes > 2) }

@@ -1,33 +1,18 @@
 // These tests run the real main on a simulated machine.
 import server/scenarios { CommandResult, run_command }
-import ./audit { audit }
-import ./companion_models { companion_model }
+import ./audit { audit_report }
+import ./companion_audit { audit_companions }
 import ./huge_steps { huge_step_model }
 import ./interpreter { interpret }
 import ./layouts { lay_out }
 import ./plain_gain { plain_estimates }
 import ./plain_updates { audit_updates }
-import ./printed_report { Entry, between, read_report }
+import ./printed_report { between, read_report, rounding, step_is_set }
 import ./random_models { models_in, random_model }
+import ./scouting { expect_report, sweep, with_model, with_reports }
 import ./scripted_models { every_pair_of_runs, every_script }
-import ./stepping_models { has_equal_steps, has_fractional_step, moves_equally, stepping_model }
+import ./stepping_audit { audit_named_steps }
 import ./updating_models { updating_models_in }
-
-fn with_model(source: Str, scene: fn()) {
-  scenarios.run(main, autostart: false, files: [("model", source)], scene)
-}
-
-const sweep = """
-  var salt[4, 50]
-  var total
-  for step in 2..4 \{
-    for i in 0..50 \{
-      salt[step, i] = salt[step - 1, i] + 1
-      total += salt[step, i]
-    }
-  }
-  print "total", total
-  """
 
 test "a whole report" with scenarios {
   expected = """
@@ -54,9 +39,7 @@ test "a whole report" with scenarios {
        sum total: passes only add to it; keep a total on each core
     """
 
-  with_model(sweep, () => {
-    expect run_command("model --cores 4") == CommandResult { stdout: expected + "\n" }
-  })
+  expect_report(sweep, "--cores 4", expected)
 }
 
 table Wording | body: Str            | line: Str {
@@ -182,22 +165,6 @@ test "a damaged model gives a report or a complaint" (at: u16, from: u16, cut: u
   })
 }
 
-// Scouts each model, and passes on its source and its printed report.
-fn with_reports(sources: [Text], options: Str, check: fn(Str, [Entry])) {
-  with_model("", () => {
-    for source in sources {
-      scenarios.write_file("model", source)
-      check(source, read_report(source, run_command("model {options}").stdout))
-    }
-  })
-}
-
-fn audit_report(source: Str, entries: [Entry]) {
-  runs = interpret(source).runs
-  expect entries.size == source.count("for ") + source.count("while ")
-  for entry in entries { audit(source, entry, runs.filter(run => run.at == entry.at)) }
-}
-
 test "a report lists just what passes share, and cites what really happened" (batch: u32)
     with scenarios {
   set_time_limit(120s)
@@ -285,27 +252,6 @@ test "the updating models have each of those findings in a safe loop" with scena
       expect seen.contains("with {name}; on a tie, keep the {tie}")
     }
   }
-}
-
-const reads_other_cell =
-  "it reads a cell that the test doesn't; check that the index is good in every pass"
-
-// Checks each companion's warning, and returns whether its formula fails in some pass.
-fn audit_companions(seed: Int) -> List<Bool> {
-  model = companion_model(seed)
-  scenarios.write_file("model", model.source)
-  entries = read_report(model.source, run_command("model").stdout)
-  model.companions.map(companion => {
-    details = entries[0].item("companion", companion.name)?.details else panic("it's missing")
-    warnings: List<Text> = if companion.has_other_cell { [reads_other_cell] } else { [] }
-    expect details == warnings
-
-    // Whatever the rule says, an engineer who isn't warned can set it in any pass.
-    scenarios.write_file("model", companion.set_in_every_pass)
-    can_fail = run_command("model").exit_code != 0
-    expect details.has(reads_other_cell) or not can_fail
-    can_fail
-  })
 }
 
 test "a companion is warned of exactly when its formulas have a cell that the test lacks" (
@@ -512,9 +458,7 @@ test "a clock that steps by 0.1 is listed with a warning" with scenarios {
        exit at 4:1: a pass decides when the loop ends; find the end before spreading it
     """
 
-  with_model(source, () => {
-    expect run_command("model --cores 8") == CommandResult { stdout: expected + "\n" }
-  })
+  expect_report(source, "--cores 8", expected)
 }
 
 test "a blocked loop has the warning too, but not for a fractional start or a sum" with scenarios {
@@ -553,16 +497,8 @@ test "a blocked loop has the warning too, but not for a fractional start or a su
        sum spent: passes only add to it; keep a total on each core
     """
 
-  with_model(source, () => {
-    expect run_command("model --cores 4") == CommandResult { stdout: expected + "\n" }
-  })
+  expect_report(source, "--cores 4", expected)
 }
-
-const rounding =
-  "its step isn't whole, so that can round differently; check any test or index that uses it"
-
-const step_is_set =
-  "its step is set during the loop; check that it would move equally with other data"
 
 // Steps `t` by a constant and by a name, in each way that makes a counter, beside a sum. It expects
 // the warning just where it's due. The two loops at the end step the same variable by constants of
@@ -647,55 +583,6 @@ test "even a run of one pass can bring that warning" with scenarios {
   with_model(`var t fn f(n, d) { for i in 0..n { t += d print t } } f(1, 0.5) f(3, 1)`, () => {
     expect run_command("model").stdout.count(rounding) == 1
   })
-}
-
-// Compares a report with the one that the model gets when its steps are formulas, and follows its
-// advice. Returns what became of each obstacle that's stepped by one name, and the kind of each
-// counter's step.
-fn audit_named_steps(seed: Int) -> List<Text> {
-  model = stepping_model(seed)
-  scenarios.write_file("model", model.with_formulas)
-  baseline = read_report(model.with_formulas, run_command("model").stdout)
-  scenarios.write_file("model", model.source)
-  entries = read_report(model.source, run_command("model").stdout)
-  audit_report(model.source, entries)
-
-  in_order = interpret(model.source)
-  var outcomes = List<Text>()
-  for entry in entries {
-    before = baseline.first_where(one => one.index == entry.index) else panic("a loop is missing")
-    runs = in_order.runs.filter(run => run.at == entry.at)
-    var roles = Map.of(before.items, item => (item.name, item.role))
-    if before.lists("obstacle", "t") and model.named_loops.any(index => index == entry.index) {
-      if runs.all(moves_equally) { roles["t"] = "counter" }
-      outcomes.push("{roles["t"]}, {entry.verdict}")
-    }
-
-    if entry.verdict == "no evidence" {
-      expect not roles.values().has("obstacle")
-    } else {
-      expect Map.of(entry.items, item => (item.name, item.role)) == roles
-    }
-
-    if entry.item("counter", "t") is some(item) {
-      var warnings = List<Text>()
-      if runs.any(has_fractional_step) { warnings.push(rounding) }
-      if model.setting_loops.any(index => index == entry.index) { warnings.push(step_is_set) }
-      expect item.details == warnings
-
-      // Whatever the rule says, an engineer who isn't warned can rely on one step for a whole run.
-      expect item.details.has(step_is_set) or runs.all(has_equal_steps)
-      outcomes.push(if item.details.has(step_is_set) { "set step" } else { "fixed step" })
-    }
-
-    if before.is_safe() {
-      expect entry.verdict == before.verdict and entry.items == before.items
-    }
-
-    if entry.is_safe() { expect interpret(model.source, entry).seen == in_order.seen }
-  }
-
-  outcomes
 }
 
 test "a name turns just the obstacles that move equally into counters, and the advice holds" (
@@ -797,12 +684,6 @@ test "runs with and without huge totals make counters, and obstacles too" {
   expect runs.count(run => (run.gets_huge(), run.makes_counter()) == outcome) >= 10
 }
 
-fn expect_report(source: Str, cores: Int, expected: Str) {
-  with_model(source, () => {
-    expect run_command("model --cores {cores}") == CommandResult { stdout: expected + "\n" }
-  })
-}
-
 test "each loop is judged separately, and a blocked one lists its minimum" with scenarios {
   source = """
     var row
@@ -847,7 +728,7 @@ test "each loop is judged separately, and a blocked one lists its minimum" with 
        minimum best: passes only lower it; keep a minimum on each core
     """
 
-  expect_report(source, 4, expected)
+  expect_report(source, "--cores 4", expected)
 }
 
 test "a solver's largest residual and smallest step don't block their loops" with scenarios {
@@ -900,7 +781,7 @@ test "a solver's largest residual and smallest step don't block their loops" wit
        exit at 4:1: a pass decides when the loop ends; find the end before spreading it
     """
 
-  expect_report(source, 8, expected)
+  expect_report(source, "--cores 8", expected)
 }
 
 test "a near miss names its first update's kind, and its first other use" with scenarios {
@@ -958,7 +839,7 @@ test "a near miss names its first update's kind, and its first other use" with s
          distance 1 pass, in run 1; the nearest of 5 seen
     """
 
-  expect_report(source, 2, expected)
+  expect_report(source, "--cores 2", expected)
 }
 
 test "a use in another run or in a call makes a near miss" with scenarios {
@@ -1010,7 +891,7 @@ test "a use in another run or in a call makes a near miss" with scenarios {
          it isn't a minimum: the loop also uses it at 16:17
     """
 
-  expect_report(source, 2, expected)
+  expect_report(source, "--cores 2", expected)
 }
 
 test "a near miss comes after an obstacle's other remark" with scenarios {
@@ -1063,7 +944,7 @@ test "updates of one kind may take any form, and be in calls" with scenarios {
        product ratio: passes only scale it; keep a product on each core
     """
 
-  expect_report(source, 4, expected)
+  expect_report(source, "--cores 4", expected)
 }
 
 test "companions are listed with their ties, even if they were set only once" with scenarios {
@@ -1105,7 +986,7 @@ test "companions are listed with their ties, even if they were set only once" wi
     2. for i at 7:1: independent (12 passes in 1 run)
     """
 
-  expect_report(source, 4, expected)
+  expect_report(source, "--cores 4", expected)
 }
 
 test "an array's companions are arrays, and go only where its maximum does" with scenarios {
@@ -1144,7 +1025,7 @@ test "an array's companions are arrays, and go only where its maximum does" with
        product open: passes only scale the cells they share; keep a product on each core
     """
 
-  expect_report(source, 4, expected)
+  expect_report(source, "--cores 4", expected)
 }
 
 test "an `if` isn't an update if its companions or its target are shared with other statements"
@@ -1210,7 +1091,7 @@ test "an `if` isn't an update if its companions or its target are shared with ot
        scratch runner_up: passes write it before any read; give each a copy
     """
 
-  expect_report(source, 2, expected)
+  expect_report(source, "--cores 2", expected)
 }
 
 test "a time step in a variable reads just as a constant does" with scenarios {
@@ -1242,7 +1123,7 @@ test "a time step in a variable reads just as a constant does" with scenarios {
          its step isn't whole, so that can round differently; check any test or index that uses it
     """
 
-  expect_report(source, 4, expected)
+  expect_report(source, "--cores 4", expected)
 }
 
 test "a var or a let is a step in every form" with scenarios {
@@ -1283,7 +1164,7 @@ test "a var or a let is a step in every form" with scenarios {
        counter left: it moves equally in every pass; work it out from the pass's number
     """
 
-  expect_report(source, 4, expected)
+  expect_report(source, "--cores 4", expected)
 }
 
 test "a parameter is a step, in its function's loop or in its caller's" with scenarios {
@@ -1331,7 +1212,7 @@ test "a parameter is a step, in its function's loop or in its caller's" with sce
          its step is set during the loop; check that it would move equally with other data
     """
 
-  expect_report(source, 2, expected)
+  expect_report(source, "--cores 2", expected)
 }
 
 test "an outer loop's index is a step, and a name can step an outer loop's counter" with scenarios {
@@ -1381,7 +1262,7 @@ test "an outer loop's index is a step, and a name can step an outer loop's count
          its step isn't whole, so that can round differently; check any test or index that uses it
     """
 
-  expect_report(source, 2, expected)
+  expect_report(source, "--cores 2", expected)
 }
 
 test "a counter that steps by a name is listed in a `while` loop and in a blocked one"
@@ -1430,7 +1311,7 @@ test "a counter that steps by a name is listed in a `while` loop and in a blocke
          its step isn't whole, so that can round differently; check any test or index that uses it
     """
 
-  expect_report(source, 8, expected)
+  expect_report(source, "--cores 8", expected)
 }
 
 test "a formula, a cell, a mix and uneven steps still block, and a sum stays a sum" with scenarios {
@@ -1501,7 +1382,7 @@ test "a formula, a cell, a mix and uneven steps still block, and a sum stays a s
        sum total: passes only add to it; keep a total on each core
     """
 
-  expect_report(source, 2, expected)
+  expect_report(source, "--cores 2", expected)
 }
 
 test "a recurrence at equilibrium is a counter whose step is set during the loop" with scenarios {
@@ -1540,7 +1421,7 @@ test "a recurrence at equilibrium is a counter whose step is set during the loop
          its step is set during the loop; check that it would move equally with other data
     """
 
-  expect_report(source, 4, expected)
+  expect_report(source, "--cores 4", expected)
 }
 
 test "a step is set during the loop even if its assignment didn't run" with scenarios {
@@ -1577,7 +1458,7 @@ test "a step is set during the loop even if its assignment didn't run" with scen
        counter x: it moves equally in every pass; work it out from the pass's number
     """
 
-  expect_report(source, 2, expected)
+  expect_report(source, "--cores 2", expected)
 }
 
 test "a step can be set during an outer loop, and not during the inner one" with scenarios {
@@ -1613,7 +1494,7 @@ test "a step can be set during an outer loop, and not during the inner one" with
          its step is set during the loop; check that it would move equally with other data
     """
 
-  expect_report(source, 2, expected)
+  expect_report(source, "--cores 2", expected)
 }
 
 test "huge steps don't hide an uneven one, but equal steps of any size make a counter"
@@ -1652,7 +1533,7 @@ test "huge steps don't hide an uneven one, but equal steps of any size make a co
          distance 1 pass, in run 1; the nearest of 5 seen
     """
 
-  expect_report(source, 2, expected)
+  expect_report(source, "--cores 2", expected)
 }
 
 test "a companion that reads a cell that the test doesn't is listed with a warning" with scenarios {
@@ -1689,7 +1570,7 @@ test "a companion that reads a cell that the test doesn't is listed with a warni
        companion at: it goes with peak; on a tie, keep the earliest pass's
     """
 
-  expect_report(source, 4, expected)
+  expect_report(source, "--cores 4", expected)
 }
 
 test "a `return` that ends its line doesn't run the next one" with scenarios {
@@ -1725,7 +1606,7 @@ test "a `return` that ends its line doesn't run the next one" with scenarios {
     1. for i at 13:1: independent (4 passes in 1 run)
     """
 
-  expect_report(source, 2, expected)
+  expect_report(source, "--cores 2", expected)
 }
 
 test "a later read is never the reason that a scalar isn't scratch" with scenarios {
@@ -1769,5 +1650,5 @@ test "a later read is never the reason that a scalar isn't scratch" with scenari
          distance 1 pass, in run 1; the nearest of 4 seen
     """
 
-  expect_report(source, 8, expected)
+  expect_report(source, "--cores 8", expected)
 }

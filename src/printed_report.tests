@@ -1,6 +1,16 @@
 // Reads a report back from its text, so that tests judge what an engineer would see.
 import ./code { Reduction }
 
+// The warnings that can be printed below a counter or a companion.
+pub const rounding =
+  "its step isn't whole, so that can round differently; check any test or index that uses it"
+
+pub const step_is_set =
+  "its step is set during the loop; check that it would move equally with other data"
+
+pub const reads_other_cell =
+  "it reads a cell that the test doesn't; check that the index is good in every pass"
+
 // A line such as `sum total: passes only add to it`, and the lines that are indented below it.
 pub data Item { role: Text, name: Text, words: Text, details: List<Text> }
 
