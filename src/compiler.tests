@@ -185,7 +185,7 @@ test "a loop's counters are the scalars that it only steps by one constant" {
   ).is_empty()
 }
 
-test "or by one name, with one sign" {
+test "a scalar that a loop only steps by one name, with one sign, is among its counters" {
   name = each("s", "i", "d")
   stepping = each(
     `k += N  k = k + N  k = N + k  k += (N)  k = N + (k + N) + N`,
@@ -195,7 +195,7 @@ test "or by one name, with one sign" {
   expect counters_of("let d = 2 * s " + stepping.replace("N", name)) == ["k"]
 }
 
-test "a cell, a formula, a mix and the scalar itself aren't such a step" {
+test "a cell, a formula, a mix and the scalar itself aren't a counter's step" {
   stepping = each(
     each("k += a[0]", "k += -s", "k += s * 1", "k += pure()", "k = s + s + k", "k = s - k"),
     each("k += s k -= s", "k += s k += i", "k += s k += 5", "k = k + s + 1", "k += s bump()"),
@@ -245,7 +245,7 @@ test "a maximum or a minimum is recognized in either order, and nested" {
   expect updates_in(statement.replace("F", function)) == kind
 }
 
-test "but not if anything else is done to its old value" {
+test "a maximum or a minimum isn't recognized if anything else is done to its old value" {
   expect updates_in(each("s = max(s, k) + 1", "s = max(s + 1, k)", "s = max(abs(s), k)")) == ""
   expect updates_in(each("s = min(max(s, 0), 1)", "s = pow(s, 2)", "a[0] = max(a[1], k)")) == ""
 }
@@ -260,7 +260,7 @@ test "an `if` is an update with any order of comparison, and its target on eithe
   expect updates_in(`if k { } else { if k > s { s = k } }`) == "maximum"
 }
 
-test "but not if it tests, does or calls anything more" {
+test "an `if` isn't an update if it tests, does or calls anything more than an update needs" {
   statement = each(
     `if k != s { s = k }`,
     `if k > s and k { s = k }`,

@@ -14,7 +14,7 @@ import ./scripted_models { every_pair_of_runs, every_script }
 import ./stepping_audit { audit_named_steps }
 import ./updating_models { updating_models_in }
 
-test "a whole report" with scenarios {
+test "the report on README.md's example is as shown there" with scenarios {
   expected = """
     total 150
 
@@ -69,7 +69,8 @@ test "an array whose results a copy would lose is an obstacle" with scenarios {
   })
 }
 
-test "that's an array's reason even if it also brings a value into the loop" with scenarios {
+test "a later read is why an array isn't scratch, even if it also brings a value in"
+    with scenarios {
   with_model(`var c[9] for i in 1..9 { c[0] = c[1] } print c[0]`, () => {
     expect run_command("model").stdout.contains("what the loop writes at 1:26 is read afterward")
   })
@@ -83,7 +84,8 @@ test "an array's totals are left out of the advice to copy it" with scenarios {
   })
 }
 
-test "a last value is kept even if it comes from a run that wrote it just once" with scenarios {
+test "scratch's last value is kept even if it comes from a run that wrote it just once"
+    with scenarios {
   with_model(`var t fn f(n) { for i in 0..9 { if i < n { t = i } } } f(9) f(1) print t`, () => {
     expect run_command("model").stdout.contains("and keep the last one written")
   })
@@ -114,7 +116,8 @@ test "a stopped run doesn't take it that scratch is never read again" with scena
   })
 }
 
-test "each exit code" with scenarios {
+test "a mistake in the model exits with 1, and a missing file or a bad option with 2"
+    with scenarios {
   with_model("var a[2]\nprint a[2]", () => {
     expect run_command("model") == CommandResult {
       exit_code: 1,
@@ -171,12 +174,12 @@ test "a report lists just what passes share, and cites what really happened" (ba
   with_reports(models_in(batch), "", (source, entries) => audit_report(source, entries))
 }
 
-test "so does the report on every way that four passes can use a scalar" with scenarios {
+test "a report is true of every way that four passes can use a scalar" with scenarios {
   set_time_limit(120s)
   with_reports(every_script(4), "", (source, entries) => audit_report(source, entries))
 }
 
-test "and on every pair of ways that two runs can use a cell, whether or not it's read afterward"
+test "a report is true of every pair of ways that two runs can use a cell, read afterward or not"
     with scenarios {
   cell = each("x", "a[0]")
   sources = every_pair_of_runs(cell, each("0", cell))
@@ -195,7 +198,7 @@ test "a safe loop that's changed as advised gives the same results backward" (ba
 }
 
 // This compares the values as text, since they may be NaN.
-test "so do maxima, minima, products and companions, however passes are shared" (
+test "advised maxima, minima, products and companions are the same however passes are shared" (
   batch: u32,
   seed: u32,
 ) with scenarios {
@@ -237,7 +240,8 @@ test "a block that only runs once the loop is spread leaves nothing behind" with
 }
 
 // The drawn tests above would pass without this, and show nothing.
-test "the updating models have each of those findings in a safe loop" with scenarios {
+test "the updating models have safe loops with maxima, minima, products and companions"
+    with scenarios {
   var seen = ""
   models = List.filled_by(20, batch => u32(batch)).flat_map(updating_models_in)
   with_reports(models.map(model => model.source), "", (_, entries) => {
@@ -371,7 +375,7 @@ test "a pass goes to the core that's free first, and not to each in turn" with s
   ])
 }
 
-test "a gain in parentheses keeps each pass whole too" with scenarios {
+test "a gain in parentheses keeps each pass whole" with scenarios {
   stages = [
     `var salt[4]`,
     `for hour in 0..5 {`,
@@ -461,7 +465,8 @@ test "a clock that steps by 0.1 is listed with a warning" with scenarios {
   expect_report(source, "--cores 8", expected)
 }
 
-test "a blocked loop has the warning too, but not for a fractional start or a sum" with scenarios {
+test "a blocked loop warns of a fractional step, but not of a fractional start or a sum"
+    with scenarios {
   source = """
     const dx = 1 / 2
     var x = 10
@@ -579,7 +584,7 @@ test "a name is warned of if any run of the loop stepped by a fraction, and only
   })
 }
 
-test "even a run of one pass can bring that warning" with scenarios {
+test "even a run of one pass can bring the warning about rounding" with scenarios {
   with_model(`var t fn f(n, d) { for i in 0..n { t += d print t } } f(1, 0.5) f(3, 1)`, () => {
     expect run_command("model").stdout.count(rounding) == 1
   })

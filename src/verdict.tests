@@ -24,7 +24,7 @@ fn judged(source: Str) -> Text {
 
 fn body(text: Str) -> Text { judged("for i in 0..9 \{ {text} }") }
 
-test "sums" {
+test "a scalar or a shared cell that passes only add to is a sum" {
   expect body(`s = s + a[i]`) == "safe with changes, s sum"
   expect body(`a[i % 3] += b[i]`) == "safe with changes, a sum"
   expect body(`a[20] -= b[i] * a[i]`) == "safe with changes, a sum"
@@ -41,26 +41,26 @@ test "a total that a pass looks at or resets isn't a sum" {
   expect body(`if i == 0 { s = 0 } s += a[i]`) == "blocked, s obstacle(sum)"
 }
 
-test "nor is a scalar that another run of the loop looks at or sets" {
+test "a scalar isn't a sum if another run of the loop looks at it or sets it" {
   other_use = each(`b[i] = s`, `s = i b[i] = s`, `if i == 3 { s = 0 }`)
   two_uses = "fn f(adds) \{ for i in 0..9 \{ if adds \{ s += i } else \{ {other_use} } } } "
   expect judged(two_uses + each("f(0) f(1)", "f(1) f(0)")) == "blocked, s obstacle(sum)"
   expect judged(two_uses + "f(1) b[0] = s s = 0 f(1)") == "safe with changes, s sum"
 }
 
-test "nor is an array, if a run adds to any of its cells and also reads or sets that one" {
+test "an array isn't a sum if a run adds to any of its cells and also reads or sets that one" {
   expect body(each(`a[i] += b[i] a[20] += a[i]`, `a[0] = 0 a[0] += i a[20] += a[0]`))
     == "blocked, a obstacle(sum)"
 }
 
-test "maxima, minima and products" {
+test "a shared variable that passes only update is a maximum, a minimum or a product" {
   expect body(`s = max(s, a[i])`) == "safe with changes, s reduction(maximum)"
   expect body(`a[i % 3] = min(b[i], a[i % 3])`) == "safe with changes, a reduction(minimum)"
   expect body(`s *= 2 for j in 0..i { s = s / 3 }`) == "safe with changes, s reduction(product)"
   expect body(each(`a[i] *= 2`, `var own own = max(own, i)`)) == "independent"
 }
 
-test "any other use that ran, on any cell, keeps an obstacle" {
+test "an updated array stays an obstacle if any other use of it ran, on any cell" {
   other = each(`t = a[9]`, `a[9] = 0`, `a[9] += 1`, `a[9] *= 2`, `a[0] = max(a[0], a[9])`)
   raising = "a[0] = max(a[0], i) if i == WHEN \{ {other} }"
   expect body(raising.replace("WHEN", "8")) == "blocked, a obstacle(flow)"
@@ -144,7 +144,7 @@ test "a counter may step by a name, but a sum stays a sum" {
   expect body(`let d = t + 2 a[k] = 1 k += d`) == "safe with changes, k counter"
 }
 
-test "it isn't a counter if the name moves it further in one pass than in another" {
+test "a scalar isn't a counter if a name moves it further in one pass than in another" {
   stepping =
     each(`k += i`, `let d = i % 2 k += d`, `var d = i == 8 k -= d`, `for j in i..i + 2 { k += j }`)
   expect body("a[i] = k {stepping}") == "blocked, k obstacle(flow)"
@@ -152,7 +152,7 @@ test "it isn't a counter if the name moves it further in one pass than in anothe
   expect judged(`fn f(d) { k += d } for i in 0..9 { a[i] = k f(i) }`) == "blocked, k obstacle(flow)"
 }
 
-test "the name may change between runs or within a pass, but one uneven run is enough to block" {
+test "a counter's named step may change between runs or within a pass, but one uneven run blocks" {
   marching = `fn f(d, slope) { for i in 0..9 { let e = d + slope * i a[i] = k k += e } } `
   expect judged(marching + "f(1, 0) f(2, 0)") == "safe with changes, k counter"
   expect judged(marching + "f(1, 0) f(1, 1) f(1, 0)") == "blocked, k obstacle(flow)"
@@ -165,7 +165,7 @@ test "equal steps are equal however they round, and however inner loops group th
     == "safe with changes, k counter"
 }
 
-test "an infinite total hides a step too, and a huge one hides a fraction" {
+test "an infinite or huge total of unequal steps keeps a scalar from being a counter" {
   stepping = `fn f(d) { k += d } for i in 0..9 { a[i] = k f(FIRST) f(SECOND) }`
   first = each("1 / 0", "-1 / 0", "1e308", "-6e23")
   model = stepping.replace("FIRST", first)
@@ -203,7 +203,7 @@ test "an array that holds the loop's results isn't scratch" {
     == "blocked, a obstacle(output)"
 }
 
-test "nor is one with a result in a cell that only one pass wrote" {
+test "an array isn't scratch if it has a result in a cell that only one pass wrote" {
   filling = `for i in 1..9 { a[0] = 35 a[i] = a[0] * i } `
   expect judged(filling + each(`print a[5]`, `a[5] += 1`, `for j in 1..9 { s += a[j] }`))
     == "blocked, a obstacle(output)"

@@ -55,7 +55,7 @@ test "a later read doesn't hide an earlier one" {
   ) == "i anti 1-2, j anti 2-3, k anti 3-4"
 }
 
-test "nor does a write in the same pass" {
+test "a write in the same pass doesn't hide an earlier read" {
   expect charges(`for i in 0..3 { if i == 0 { y = x } x = i }`) == "i anti 1-2, i output 1-2"
 }
 
