@@ -13,7 +13,7 @@ import ./verdict
 import ./watcher { Watcher }
 
 // A tick takes at least one step, so stopping here keeps the clock within a stamp's 43 bits.
-const most_steps = 8_000_000_000_000
+pub const most_steps = 8_000_000_000_000
 
 type StepLimit = Int where 1 <= it <= most_steps
 type Assignment = Text where parse_override(it) is not none, "must be like cells=400"
