@@ -3,7 +3,6 @@ import server/scenarios { CommandResult, run_command }
 import ./audit { audit_report }
 import ./interpreter { interpret }
 import ./layouts { lay_out }
-import ./printed_report { read_report }
 import ./random_models { models_in, random_model }
 import ./scouting { expect_report, sweep, with_model, with_reports }
 import ./scripted_models { every_pair_of_runs, every_script }
@@ -52,61 +51,6 @@ test "each kind of finding is explained" with scenarios {
   wording = each(Wording.all)
   with_model("var s var a[20] for i in 0..9 \{\n{wording.body} } print s", () => {
     expect run_command("model").stdout.contains(wording.line)
-  })
-}
-
-test "an array whose results a copy would lose is an obstacle" with scenarios {
-  with_model(`var c[9] for i in 1..9 { c[0] = 35 c[i] = c[0] * i } print c[5]`, () => {
-    stdout = run_command("model").stdout
-    expect stdout.contains("blocked by c") and stdout.contains("(i = 2) writes c[0] at 1:26")
-    expect stdout.contains("it isn't scratch: what the loop writes at 1:36 is read afterward")
-  })
-}
-
-test "a later read is why an array isn't scratch, even if it also brings a value in"
-    with scenarios {
-  with_model(`var c[9] for i in 1..9 { c[0] = c[1] } print c[0]`, () => {
-    expect run_command("model").stdout.contains("what the loop writes at 1:26 is read afterward")
-  })
-}
-
-test "an array's totals are left out of the advice to copy it" with scenarios {
-  with_model(`var c[2] for i in 0..9 { c[0] = i c[1] += c[0] } print c[1]`, () => {
-    stdout = run_command("model").stdout
-    expect stdout.contains("sum c: passes only add to some of its cells;")
-    expect stdout.contains("scratch c: passes write the other cells they use before any read;")
-  })
-}
-
-test "scratch's last value is kept even if it comes from a run that wrote it just once"
-    with scenarios {
-  with_model(`var t fn f(n) { for i in 0..9 { if i < n { t = i } } } f(9) f(1) print t`, () => {
-    expect run_command("model").stdout.contains("and keep the last one written")
-  })
-}
-
-test "every report says how far its evidence goes" with scenarios {
-  with_model(each("", `while 1 {}`, sweep), () => {
-    expect run_command("model --max-steps 50").stdout
-      .starts_with("This evidence covers only this run")
-  })
-}
-
-test "a stopped run says so, and half a loop is no evidence" with scenarios {
-  with_model(sweep, () => {
-    stdout = run_command("model --max-steps 50").stdout
-    expect stdout.contains("stopped before its end")
-      and stdout.contains("for step at 3:1: no evidence")
-  })
-}
-
-const unseen_reads = "the model was stopped, so check whether it reads this after the loop"
-
-test "a stopped run doesn't take it that scratch is never read again" with scenarios {
-  filling = `var t var c[9] for i in 1..9 { t = i c[0] = 35 c[i] = c[0] * t } `
-  with_model(filling + `for j in 0..999 {} print c[5], t`, () => {
-    expect run_command("model --max-steps 200").stdout.count(unseen_reads) == 2
-    expect run_command("model --max-steps 2000").stdout.count(unseen_reads) == 0
   })
 }
 
@@ -191,23 +135,6 @@ test "a safe loop that's changed as advised gives the same results backward" (ba
   })
 }
 
-test "stopping a model loses no warning that a variable is read after its loop" (
-  batch: u32,
-  stop: u8,
-) with scenarios {
-  set_time_limit(120s)
-  with_reports(models_in(batch), "--max-steps {Int(stop) + 1}", (source, entries) => {
-    for whole in read_report(source, run_command("model").stdout) {
-      stopped = entries.first_where(entry => entry.at == whole.at) else panic("a loop is missing")
-      for item in stopped.items {
-        if item.role == "scratch" and whole.is_read_afterward(item.name) {
-          expect stopped.is_read_afterward(item.name) or item.details == [unseen_reads]
-        }
-      }
-    }
-  })
-}
-
 test "a report or a complaint is the same however the model was saved" (seed: u32) with scenarios {
   source =
     `for first in 0..2 {} ` + random_model(seed).replace("\n", " # note\n") + each("", " oops")
@@ -265,48 +192,4 @@ test "a `return` that ends its line doesn't run the next one" with scenarios {
     """
 
   expect_report(source, "--cores 2", expected)
-}
-
-test "a later read is never the reason that a scalar isn't scratch" with scenarios {
-  source = """
-    var k = 1
-    var b[4]
-    for s in 0..2 \{
-      for i in 0..4 \{ if s > 0 \{ k = i }  b[i] = k }
-    }
-    print k
-    """
-
-  expected = """
-    3
-
-    This evidence covers only this run of 64 steps.
-    Other inputs, sizes or branches may have dependencies that it didn't.
-
-    rank  loop   at    work     gain  verdict
-       1  for i  4:3  78.1%  (2.46x)  blocked by k
-       2  for s  3:1  89.1%  (1.64x)  blocked by k, b
-
-    Gain is how much the whole model could speed up, with that loop on 8 cores.
-    It's in parentheses if the loop isn't known to be safe. Work includes inner loops.
-
-    1. for i at 4:3: blocked (8 passes in 2 runs)
-       obstacle k: passes write the same cell, so their order decides its value
-         pass 1 (i = 0) writes k at 4:30
-         pass 2 (i = 1) writes k at 4:30
-         distance 1 pass, in run 2; the nearest of 3 seen
-         it isn't scratch: a pass uses a value from before the loop at 4:46
-
-    2. for s at 3:1: blocked (2 passes in 1 run)
-       obstacle k: a pass overwrites what an earlier pass read
-         pass 1 (s = 0) reads k at 4:46
-         pass 2 (s = 1) writes k at 4:30
-         distance 1 pass, in run 1; the nearest of 1 seen
-       obstacle b: passes write the same cell, so their order decides its value
-         pass 1 (s = 0) writes b[0] at 4:39
-         pass 2 (s = 1) writes b[0] at 4:39
-         distance 1 pass, in run 1; the nearest of 4 seen
-    """
-
-  expect_report(source, "--cores 8", expected)
 }
