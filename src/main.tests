@@ -9,6 +9,13 @@ const every_construct = """
   if s == 7 \{ break } else \{ print "s", s } }
   """
 
+const lagging = """
+  const lag = 0
+  var salt[12] = 35
+  for i in 3..12 \{ salt[i] = salt[i - lag] + 1 }
+  print salt[11]
+  """
+
 test "the report on README.md's example is as shown there" with scenarios {
   expected = """
     total 150
@@ -37,6 +44,24 @@ test "the report on README.md's example is as shown there" with scenarios {
   expect_report(sweep, "--cores 4", expected)
 }
 
+test "the report on a model with no loops says so" with scenarios {
+  source = """
+    const n = 7
+    print "left", n % -3, n / 2
+    """
+
+  expected = """
+    left -2 3.5
+
+    This evidence covers only this run of 2 steps.
+    Other inputs, sizes or branches may have dependencies that it didn't.
+
+    The model has no loops.
+    """
+
+  expect_report(source, "", expected)
+}
+
 test "a mistake in the model exits with 1, and a missing file or a bad option with 2"
     with scenarios {
   with_model("var a[2]\nprint a[2]", () => {
@@ -49,6 +74,52 @@ test "a mistake in the model exits with 1, and a missing file or a bad option wi
       == CommandResult { exit_code: 2, stderr: "scout: \"x\": no such file or folder\n" }
     expect run_command("model --cores 0").exit_code == 2
     expect run_command("--help").stdout.contains("usage")
+  })
+}
+
+test "a model that fails as it runs keeps what it printed, and gets no report" with scenarios {
+  source = """
+    var a[3]
+    print "start"
+    for i in 0..4 \{ a[i] = i }
+    """
+
+  with_model(source, () => {
+    expect run_command("model") == CommandResult {
+      exit_code: 1,
+      stdout: "start\n",
+      stderr: "model:3:17: an index of `a` is 3, and not a whole number from 0 to 2\n",
+    }
+  })
+}
+
+test "`--set` changes a top-level const" with scenarios {
+  expected = """
+    38
+
+    This evidence covers only this run of 52 steps.
+    Other inputs, sizes or branches may have dependencies that it didn't.
+
+    rank  loop   at    work     gain  verdict
+       1  for i  3:1  88.5%  (3.25x)  blocked by salt
+
+    Gain is how much the whole model could speed up, with that loop on 8 cores.
+    It's in parentheses if the loop isn't known to be safe. Work includes inner loops.
+
+    1. for i at 3:1: blocked (9 passes in 1 run)
+       obstacle salt: a pass reads what an earlier pass wrote
+         pass 1 (i = 3) writes salt[3] at 3:18
+         pass 4 (i = 6) reads salt[3] at 3:28
+         distance 3 passes, in run 1; the nearest of 6 seen
+    """
+
+  expect_report(lagging, "--set lag=3", expected)
+}
+
+test "`--set` refuses a variable" with scenarios {
+  with_model(lagging, () => {
+    expect run_command("model --set salt=3")
+      == CommandResult { exit_code: 2, stderr: "scout: the model has no top-level const salt\n" }
   })
 }
 

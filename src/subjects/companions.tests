@@ -202,6 +202,47 @@ test "a companion that reads a cell that the test doesn't is listed with a warni
   expect_report(source, "--cores 4", expected)
 }
 
+test "a companion has no warning if the test has its cell written alike, even behind a guard"
+    with scenarios {
+  source = """
+    var a[5] = 1
+    a[2] = 9
+    var peak
+    var same
+    var swapped
+    var any
+    var guarded
+    for i in 0..4 \{
+      if a[i + 1] > peak \{ peak = a[ i+1.0 ]  same = a[(i + 1)]  swapped = a[1 + i] }
+      if (i < 3 and a[i + 2]) > any \{ any = (i < 3 and a[i + 2])  guarded = a[i + 2] }
+    }
+    print peak, same, swapped, any, guarded
+    """
+
+  expected = """
+    9 9 9 1 9
+
+    This evidence covers only this run of 109 steps.
+    Other inputs, sizes or branches may have dependencies that it didn't.
+
+    rank  loop   at    work    gain  verdict
+       1  for i  8:1  85.3%  1.65x   safe with changes
+
+    Gain is how much the whole model could speed up, with that loop on 2 cores.
+    It's in parentheses if the loop isn't known to be safe. Work includes inner loops.
+
+    1. for i at 8:1: safe with changes (4 passes in 1 run)
+       maximum peak: passes only raise it; keep a maximum on each core
+       companion same: it goes with peak; on a tie, keep the earliest pass's
+       companion swapped: it goes with peak; on a tie, keep the earliest pass's
+         it reads a cell that the test doesn't; check that the index is good in every pass
+       maximum any: passes only raise it; keep a maximum on each core
+       companion guarded: it goes with any; on a tie, keep the earliest pass's
+    """
+
+  expect_report(source, "--cores 2", expected)
+}
+
 test "a companion is warned of exactly when its formulas have a cell that the test lacks" (
   batch: u32,
 ) with scenarios {

@@ -2,6 +2,46 @@
 import server/scenarios { run_command }
 import ../scouting { expect_report, with_model }
 
+test "an array's cells can be scratch beside a sum, but not if they're read afterward"
+    with scenarios {
+  source = """
+    var t
+    var c[9]
+    var w[2]
+    for i in 1..9 \{ c[0] = 35  c[i] = c[0] * i }
+    for j in 0..8 \{ t = c[j]  w[0] = t  w[1] += w[0] }
+    print t, w[1]
+    """
+
+  expected = """
+    245 1015
+
+    This evidence covers only this run of 109 steps.
+    Other inputs, sizes or branches may have dependencies that it didn't.
+
+    rank  loop   at    work     gain  verdict
+       1  for j  5:1  52.3%   1.63x   safe with changes
+       2  for i  4:1  37.6%  (1.38x)  blocked by c
+
+    Gain is how much the whole model could speed up, with that loop on 4 cores.
+    It's in parentheses if the loop isn't known to be safe. Work includes inner loops.
+
+    1. for j at 5:1: safe with changes (8 passes in 1 run)
+       scratch t: passes write it before any read; give each a copy, and keep the last one written
+       sum w: passes only add to some of its cells; keep a total on each core
+       scratch w: passes write the other cells they use before any read; give each a copy
+
+    2. for i at 4:1: blocked (8 passes in 1 run)
+       obstacle c: passes write the same cell, so their order decides its value
+         pass 1 (i = 1) writes c[0] at 4:17
+         pass 2 (i = 2) writes c[0] at 4:17
+         distance 1 pass, in run 1; the nearest of 7 seen
+         it isn't scratch: what the loop writes at 4:17 is read afterward
+    """
+
+  expect_report(source, "--cores 4", expected)
+}
+
 test "an array's totals are left out of the advice to copy it" with scenarios {
   with_model(`var c[2] for i in 0..9 { c[0] = i c[1] += c[0] } print c[1]`, () => {
     stdout = run_command("model").stdout
