@@ -25,10 +25,10 @@ fn Watcher.follow_counters(edit self, id: LoopId) {
   edit run = @runs[@runs.size - 1]
   for variable, stepping in @loops[id].even_counters {
     if stepping.is_named {
-      run.strides.push(Stride(variable, @additions[variable]))
+      run.strides.push(NamedSteps(variable, @additions[variable]))
       @motions[variable].travels.push(Travel())
     } else {
-      run.tallies.push(Tally(variable, @additions[variable]))
+      run.tallies.push(StepCount(variable, @additions[variable]))
     }
   }
 }
@@ -50,7 +50,7 @@ fn Watcher.judge_counters(edit self, ended: Run, run_start: Tick) {
   }
 
   for stride in ended.strides {
-    variable = stride.tally.variable
+    variable = stride.count.variable
     edit motion = @motions[variable]
     var travel = motion.travels.pop() else panic("each stride has its travel")
     if motion.last_fraction >= run_start { counters[variable].is_whole = false }

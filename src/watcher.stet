@@ -12,16 +12,16 @@ import ./nest { Nest }
 import ./pass_log { PassLog }
 import ./schedule { Schedule }
 import ./stamp { Stamp, Tick, is_addition, pack, site_of, tick_of, untouched }
-import ./stride { Stride }
-import ./tally { Tally }
+import ./named_steps { NamedSteps }
+import ./step_count { StepCount }
 import ./travel { Travel }
 
 type Run {
   id: LoopId,
   first_index: Int?,
   passes: PassLog,
-  tallies: List<Tally> = [],   // For the counters that step by a constant.
-  strides: List<Stride> = [],  // For those that step by a name.
+  tallies: List<StepCount> = [],   // For the counters that step by a constant.
+  strides: List<NamedSteps> = [],  // For those that step by a name.
   steps_at_entry: Int,
   steps_at_pass: Int,
 }
@@ -130,7 +130,7 @@ pub Watcher is Observer {
     run.steps_at_pass = steps
     for edit tally in run.tallies { tally.next_pass(@additions[tally.variable]) }
     for edit stride in run.strides {
-      variable = stride.tally.variable
+      variable = stride.count.variable
       edit travels = @motions[variable].travels
       stride.next_pass(@additions[variable], travels[travels.size - 1].end_pass())
     }

@@ -1,50 +1,50 @@
 // Follows how far each pass of a run moves a possible counter that steps by a name. The name's
 // value may change, so stepping it equally often isn't enough. Each `distance` is the sum of one
-// pass's steps, and each `additions` is as for a tally.
+// pass's steps, and each `additions` is as for a StepCount.
 import ./code { VariableId }
-import ./tally { Tally, follow_pass_number }
+import ./step_count { StepCount, follow_pass_number }
 
-pub type Stride {
-  pub readonly tally: Tally,
+pub type NamedSteps {
+  pub readonly count: StepCount,
   per_pass: F64? = none,  // How far the first pass moved it.
   is_even: Bool = true,
   pub readonly distances: ProofOnly<List<F64>>,  // Those of the finished passes.
 }
-  claim @tally.starts.size == @distances.size + 1
+  claim @count.starts.size == @distances.size + 1
   claim identical(@per_pass, @distances.first())
   claim @is_even == every distance in @distances { distance == @distances[0] }
 
-pub fn Stride.new(variable: VariableId, additions: Size) -> Stride {
-  claim result.tally.starts == [additions] and result.distances.is_empty()
+pub fn NamedSteps.new(variable: VariableId, additions: Size) -> NamedSteps {
+  claim result.count.starts == [additions] and result.distances.is_empty()
 
-  Stride { tally: Tally(variable, additions), distances: proof_only([]) }
+  NamedSteps { count: StepCount(variable, additions), distances: proof_only([]) }
 }
 
-pub inline fn Stride.next_pass(edit self, additions: Size, distance: F64) {
-  claim @tally.starts == old @tally.starts + [additions]
+pub inline fn NamedSteps.next_pass(edit self, additions: Size, distance: F64) {
+  claim @count.starts == old @count.starts + [additions]
   claim identical(@distances, old @distances + [distance])
 
-  @tally.next_pass(additions)
+  @count.next_pass(additions)
   if @per_pass is none { @per_pass = distance }
   if @per_pass != distance { @is_even = false }
   @distances = proof_only(@distances + [distance])
 }
 
 // The pass that leaves the loop may stop partway, but only by making fewer steps.
-pub fn Stride.ends_evenly(self, additions: Size, distance: F64) -> Bool {
+pub fn NamedSteps.ends_evenly(self, additions: Size, distance: F64) -> Bool {
   claim result == (@distances.is_empty() or @is_steady(additions, distance))
 
   per_pass = @per_pass else return true
   is_partway = 0.0 <= distance <= per_pass or per_pass <= distance <= 0.0
   @is_even
-    and @tally.ends_evenly(additions)
-    and if @tally.stops_short(additions) { is_partway } else { distance == per_pass }
+    and @count.ends_evenly(additions)
+    and if @count.stops_short(additions) { is_partway } else { distance == per_pass }
 }
 
-spec fn Stride.is_steady(self, additions: Size, last: F64) -> Bool {
+spec fn NamedSteps.is_steady(self, additions: Size, last: F64) -> Bool {
   require not @distances.is_empty()
 
-  starts = @tally.starts
+  starts = @count.starts
   first = @distances[0]
   after_full_pass = starts[0] + starts.size * (starts[1] - starts[0])
   follow_pass_number(starts)

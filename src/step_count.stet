@@ -2,7 +2,7 @@
 // times that the variable has been added to since the model began.
 import ./code { VariableId }
 
-pub type Tally {
+pub type StepCount {
   pub readonly variable: VariableId,
   at_pass_start: Size,
   per_pass: Int? = none,  // How often the first pass stepped it.
@@ -22,13 +22,13 @@ pub spec fn follow_pass_number(starts: [Size]) -> Bool {
   every pass in 1..starts.size { starts[pass] == starts[0] + pass * (starts[1] - starts[0]) }
 }
 
-pub fn Tally.new(variable: VariableId, additions: Size) -> Tally {
+pub fn StepCount.new(variable: VariableId, additions: Size) -> StepCount {
   claim result.starts == [additions]
 
-  Tally { variable, at_pass_start: additions, starts: proof_only([additions]) }
+  StepCount { variable, at_pass_start: additions, starts: proof_only([additions]) }
 }
 
-pub inline fn Tally.next_pass(edit self, additions: Size) {
+pub inline fn StepCount.next_pass(edit self, additions: Size) {
   claim @starts == old @starts + [additions]
 
   count = additions - replace(edit @at_pass_start, additions)
@@ -38,7 +38,7 @@ pub inline fn Tally.next_pass(edit self, additions: Size) {
 }
 
 // The pass that leaves the loop doesn't finish, so it may make fewer steps, but never more.
-pub fn Tally.ends_evenly(self, additions: Size) -> Bool {
+pub fn StepCount.ends_evenly(self, additions: Size) -> Bool {
   claim result
     == (@starts.size == 1
       or (follow_pass_number(@starts)
@@ -49,6 +49,6 @@ pub fn Tally.ends_evenly(self, additions: Size) -> Bool {
 }
 
 // Has the present pass made fewer steps than the first one did?
-pub fn Tally.stops_short(self, additions: Size) -> Bool {
+pub fn StepCount.stops_short(self, additions: Size) -> Bool {
   @per_pass is some(count) and additions - @at_pass_start < count
 }

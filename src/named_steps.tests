@@ -1,6 +1,6 @@
 // Follows a run whose passes make these steps.
 fn is_accepted(finished: List<List<F64>>, leaving: List<F64>) -> Bool {
-  var stride = Stride(0, 0), additions = 0
+  var stride = NamedSteps(0, 0), additions = 0
   for steps in finished {
     additions += steps.size
     stride.next_pass(additions, steps.sum())
