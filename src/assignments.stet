@@ -132,8 +132,11 @@ fn Compiler.counters(self, closed: OpenLoop) -> Map<VariableId, Counter> {
 
     // What's stepped by a name and never read stays a sum, so following it would only cost time.
     is_read = @reads.get(variable) is some(label) and label >= closed.start
-    if step is :constant(_) or is_read {
-      counters[variable] = Counter { step, is_step_set: @is_set_in_loop(step, written) }
+    if step is :name(_, _) and not is_read { continue }
+    counters[variable] = Counter {
+      step,
+      is_step_set: @is_set_in_loop(step, written),
+      is_step_whole: if step is :constant(value) { is_whole(value) } else { true },
     }
   }
 

@@ -84,8 +84,13 @@ pub data Variable {
 // declared.
 pub type Step = constant(F64) | name(declared_at: Size, is_subtracted: Bool)
 
-// A step is set during a loop if it's a name that the loop declares or can assign to.
-pub data Counter { step: Step, is_step_set: Bool }
+pub data Counter {
+  step: Step,
+  is_step_set: Bool,  // Is it a name that the loop declares or can assign to?
+
+  // A name counts as whole here. In a loop's evidence, it does until a run steps by a fraction.
+  is_step_whole: Bool,
+}
 
 pub data Loop {
   at: Size,

@@ -2,7 +2,7 @@
 // that could hide a dependency.
 part assignments, control, expressions, updates
 
-import ./arithmetic { Binary, Unary, whole }
+import ./arithmetic { Binary, Unary, is_whole, whole }
 import ./code {
   Counter, IndexPair, Instruction, Label, Loop, LoopId, Place, Printed, Program, Reduction,
   Register, Site, SiteId, Step, Tie, Update, Variable, VariableId, max_loop_depth, max_sites,

@@ -1,5 +1,5 @@
 // What was seen of each loop, before anything is concluded from it.
-import ./code { Address, SiteId, VariableId }
+import ./code { Address, Counter, SiteId, VariableId }
 
 pub table AccessKind | verb: Str {
   load               | "reads"
@@ -92,9 +92,6 @@ pub fn Usage.is_shared(self) -> Bool {
 // The sites that ran in a loop, once each, for each variable that some update in the model sets.
 pub type Uses = Map<VariableId, List<SiteId>>
 
-// What's known of the steps that a loop adds to a counter.
-pub data Stepping { is_named: Bool, is_whole: Bool }
-
 // This covers all the runs of a loop, from wherever its function was called.
 pub data Evidence {
   runs: Int = 0,
@@ -108,5 +105,5 @@ pub data Evidence {
   // The loop's counters that all the finished passes of a run stepped equally often, in every run.
   // A pass that left the loop stepped them no more often than that. Those that step by a name
   // were also moved equally far, and never so far that an unequal step could be hidden.
-  even_counters: Map<VariableId, Stepping> = Map(),
+  even_counters: Map<VariableId, Counter> = Map(),
 }

@@ -1,9 +1,7 @@
 // The slow and obvious way to gather evidence. It has no stamps and no nesting levels: it takes one
 // run of one loop at a time, and searches the whole list of its accesses.
-import ./code { Address, LoopId, Program, SiteId, Variable, VariableId }
-import ./evidence {
-  Access, AccessKind, Crossings, Dependency, DependencyKind, Evidence, Stepping, Usage,
-}
+import ./code { Address, Counter, LoopId, Program, SiteId, Variable, VariableId }
+import ./evidence { Access, AccessKind, Crossings, Dependency, DependencyKind, Evidence, Usage }
 import ./tracing { Event }
 
 // A cell is an address, and the number of times that its variable had been declared.
@@ -28,10 +26,7 @@ pub fn plain_evidence(program: Program, events: [Event]) -> List<Evidence> {
   for id, written in program.loops {
     for variable, counter in written.counters {
       is_fraction = counter.step is :constant(value) and value.floor_mod(1.0) != 0.0
-      loops[id].even_counters[variable] = Stepping {
-        is_named: counter.step is :name(_, _),
-        is_whole: not is_fraction,
-      }
+      loops[id].even_counters[variable] = Counter { ..counter, is_step_whole: not is_fraction }
     }
   }
 
@@ -40,14 +35,14 @@ pub fn plain_evidence(program: Program, events: [Event]) -> List<Evidence> {
     edit seen = loops[run.id]
     seen.runs += 1
     if run.pass > 2 { seen.has_repeated = true }
-    seen.even_counters.retain((id, stepping) => {
+    seen.even_counters.retain((id, counter) => {
       address = program.variables[id].base
-      run.steps_evenly(address) and (not stepping.is_named or run.moves_evenly(address))
+      run.steps_evenly(address) and (counter.step is :constant(_) or run.moves_evenly(address))
     })
 
-    for id, edit stepping in seen.even_counters {
+    for id, edit counter in seen.even_counters {
       steps = run.steps(program.variables[id].base)
-      if steps.any(step => step.amount.floor_mod(1.0) != 0.0) { stepping.is_whole = false }
+      if steps.any(step => step.amount.floor_mod(1.0) != 0.0) { counter.is_step_whole = false }
     }
 
     for i, touch in run.touches {

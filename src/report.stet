@@ -2,7 +2,7 @@
 import scan { LineIndex }
 import unicode
 import ./code { Address, Counter, Program, SiteId, Tie, Variable, VariableId }
-import ./evidence { Access, Dependency, DependencyKind, Stepping, Usage }
+import ./evidence { Access, Dependency, DependencyKind, Usage }
 import ./gain { Cores, speedup }
 import ./machine { Outcome }
 import ./verdict { Assessment, Finding, Role }
@@ -97,10 +97,7 @@ fn Report.finding(self, found: Finding, entry: Assessment) -> List<Text> {
   sum = "sum {name}: passes only add to {totals}; keep a total on each core"
   scratch = @scratch(name, copies, found.usage)
   match found.role {
-    :counter => {
-      counter = @program.loops[entry.id].counters[found.variable]
-      counter_advice(name, counter, entry.evidence.even_counters[found.variable])
-    }
+    :counter => counter_advice(name, entry.evidence.even_counters[found.variable])
     :sum => [sum]
     :scratch => scratch
     :sum_and_scratch => [sum] + scratch
@@ -112,12 +109,12 @@ fn Report.finding(self, found: Finding, entry: Assessment) -> List<Text> {
   }
 }
 
-fn counter_advice(name: Str, counter: Counter, stepping: Stepping) -> List<Text> {
+fn counter_advice(name: Str, counter: Counter) -> List<Text> {
   var lines: List<Text> = [
     "counter {name}: it moves equally in every pass; work it out from the pass's number",
   ]
 
-  if not stepping.is_whole {
+  if not counter.is_step_whole {
     lines.push(
       "  its step isn't whole, so that can round differently; check any test or index that uses it"
     )

@@ -7,24 +7,11 @@ type Motion {
   last_fraction: Tick = 0,     // When its step last wasn't whole.
 }
 
-// A name's value counts as whole until it's seen not to be.
-fn possible_counters(written: Loop) -> Map<VariableId, Stepping> {
-  var counters = Map<VariableId, Stepping>()
-  for variable, counter in written.counters {
-    counters[variable] = match counter.step {
-      :constant(value) => Stepping { is_named: false, is_whole: is_whole(value) }
-      :name(_, _) => Stepping { is_named: true, is_whole: true }
-    }
-  }
-
-  counters
-}
-
 // Begins to follow them in the run that has just been entered.
 fn Watcher.follow_counters(edit self, id: LoopId) {
   edit run = @runs[@runs.size - 1]
-  for variable, stepping in @loops[id].even_counters {
-    if stepping.is_named {
+  for variable, counter in @loops[id].even_counters {
+    if counter.step is :name(_, _) {
       run.strides.push(NamedSteps(variable, @additions[variable]))
       @motions[variable].travels.push(Travel())
     } else {
@@ -53,7 +40,7 @@ fn Watcher.judge_counters(edit self, ended: Run, run_start: Tick) {
     variable = stride.count.variable
     edit motion = @motions[variable]
     var travel = motion.travels.pop() else panic("each stride has its travel")
-    if motion.last_fraction >= run_start { counters[variable].is_whole = false }
+    if motion.last_fraction >= run_start { counters[variable].is_step_whole = false }
     is_even = stride.ends_evenly(@additions[variable], travel.end_pass())
     if not is_even or travel.may_hide_step() { _ = counters.swap_remove(variable) }
   }

@@ -1,8 +1,8 @@
 // Decides what the evidence means: which shared variables are harmless, and which block a loop.
 part verdict_rules
 
-import ./code { Loop, LoopId, Program, Reduction, Tie, Variable, VariableId }
-import ./evidence { Crossings, DependencyKind, Evidence, Stepping, Usage }
+import ./code { Counter, Loop, LoopId, Program, Reduction, Tie, Variable, VariableId }
+import ./evidence { Crossings, DependencyKind, Evidence, Usage }
 import ./reductions { Updating, carries_no_result, fits_uses }
 
 pub table Verdict   | words: Str          | is_safe: Bool {
@@ -82,14 +82,14 @@ fn finding_on(program: Program, evidence: Evidence, variable: VariableId, usage:
   claim result.variable == variable
   claim if identical(evidence.usages.get(variable), usage) { was_seen(program, evidence, result) }
 
-  stepping = evidence.even_counters.get(variable)
-  var role = role_of(program.variables[variable], usage, stepping?.is_named == false)
+  counter = evidence.even_counters.get(variable)
+  var role = role_of(program.variables[variable], usage, counter?.step is some(:constant(_)))
   updating = reductions.judge(program, evidence, variable)
   if role is :obstacle(_) and updating is some(updates) and updates.other_use is none {
     role = :reduction(updates.kind)
   }
 
-  if role is :obstacle(_) and stepping is not none { role = :counter }
+  if role is :obstacle(_) and counter is not none { role = :counter }
   Finding { variable, role, usage, updating }
 }
 

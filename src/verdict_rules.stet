@@ -46,9 +46,9 @@ spec fn was_seen(program: Program, evidence: Evidence, found: Finding) -> Bool {
 
 // It's a reduction exactly when it would be an obstacle, but has no use outside its updates.
 // Failing that, what would be an obstacle is a counter exactly when it steps evenly by a name.
-spec fn fits_updates(found: Finding, variable: Variable, stepping: Stepping?) -> Bool {
-  is_constant_counter = stepping is some(steps) and not steps.is_named
-  is_named_counter = stepping is some(steps) and steps.is_named
+spec fn fits_updates(found: Finding, variable: Variable, counter: Counter?) -> Bool {
+  is_constant_counter = counter is some(even) and even.step is :constant(_)
+  is_named_counter = counter is some(even) and even.step is :name(_, _)
   is_only_updated = found.updating is some(updates) and updates.other_use is none
   match found.role {
     :reduction(kind) => {

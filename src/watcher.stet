@@ -3,9 +3,7 @@ part crossings, roles, shadow
 
 import ./arithmetic { is_whole }
 import ./code { Address, Loop, LoopId, Program, SiteId, VariableId, max_loop_depth }
-import ./evidence {
-  Access, AccessKind, Crossings, Dependency, DependencyKind, Evidence, Stepping, Usage,
-}
+import ./evidence { Access, AccessKind, Crossings, Dependency, DependencyKind, Evidence, Usage }
 import ./gain { Cores, could_save }
 import ./machine { Observer }
 import ./nest { Nest }
@@ -78,7 +76,7 @@ pub fn Watcher.new(program: Program, cores: Cores) -> Watcher {
     cores,
     schedules: List.filled(max_loop_depth, Schedule(cores)),
     cells: List.filled(program.memory_size, Cell {}),
-    loops: program.loops.map(written => Evidence { even_counters: possible_counters(written) }),
+    loops: program.loops.map(written => Evidence { even_counters: written.counters }),
     additions: List.filled(program.variables.size, 0),
     motions: List.filled(program.variables.size, Motion {}),
     sites: program.sites.map(site => {
