@@ -1,12 +1,14 @@
 // Follows a run whose passes make these steps.
 fn is_accepted(finished: List<List<F64>>, leaving: List<F64>) -> Bool {
-  var stride = NamedSteps(0, 0), additions = 0
-  for steps in finished {
-    additions += steps.size
-    stride.next_pass(additions, steps.sum())
+  var steps = NamedSteps(0, 0), additions = 0
+  for pass in finished {
+    for step in pass { steps.add(step) }
+    additions += pass.size
+    steps.next_pass(additions)
   }
 
-  stride.ends_evenly(additions + leaving.size, leaving.sum())
+  for step in leaving { steps.add(step) }
+  steps.ends_evenly(additions + leaving.size)
 }
 
 test "passes have to move a counter equally far, in equally many steps" {

@@ -1,50 +1,5 @@
-// Gathers what tells sums, counters and reductions from other variables that passes share.
+// Gathers what tells sums and reductions from other variables that passes share.
 part of watcher
-
-// How a variable has moved, in the open runs that have a stride for it.
-type Motion {
-  travels: List<Travel> = [],  // In each of those runs, outermost first.
-  last_fraction: Tick = 0,     // When its step last wasn't whole.
-}
-
-// Begins to follow them in the run that has just been entered.
-fn Watcher.follow_counters(edit self, id: LoopId) {
-  edit run = @runs[@runs.size - 1]
-  for variable, counter in @loops[id].even_counters {
-    if counter.step is :name(_, _) {
-      run.strides.push(NamedSteps(variable, @additions[variable]))
-      @motions[variable].travels.push(Travel())
-    } else {
-      run.tallies.push(StepCount(variable, @additions[variable]))
-    }
-  }
-}
-
-inline fn Watcher.note_step(edit self, variable: VariableId, amount: F64) {
-  @additions[variable] += 1
-  edit motion = @motions[variable]
-  if motion.travels.is_empty() { return }
-  for edit travel in motion.travels { travel.add(amount) }
-  if not is_whole(amount) { motion.last_fraction = @nest.now }
-}
-
-fn Watcher.judge_counters(edit self, ended: Run, run_start: Tick) {
-  edit counters = @loops[ended.id].even_counters
-  for tally in ended.tallies {
-    if not tally.ends_evenly(@additions[tally.variable]) {
-      _ = counters.swap_remove(tally.variable)
-    }
-  }
-
-  for stride in ended.strides {
-    variable = stride.count.variable
-    edit motion = @motions[variable]
-    var travel = motion.travels.pop() else panic("each stride has its travel")
-    if motion.last_fraction >= run_start { counters[variable].is_step_whole = false }
-    is_even = stride.ends_evenly(@additions[variable], travel.end_pass())
-    if not is_even or travel.may_hide_step() { _ = counters.swap_remove(variable) }
-  }
-}
 
 // If just one of two accesses to a cell is an addition, it isn't a sum in any run that has both.
 // A scalar is a sum in all of a loop's runs or in none, so any load or store counts against it.

@@ -1,8 +1,8 @@
 // Follows a run of the machine, and gathers the evidence on every loop at once.
 part crossings, roles, shadow
 
-import ./arithmetic { is_whole }
 import ./code { Address, Loop, LoopId, Program, SiteId, VariableId, max_loop_depth }
+import ./counters { CounterTracker, FirstRecords }
 import ./evidence { Access, AccessKind, Crossings, Dependency, DependencyKind, Evidence, Usage }
 import ./gain { Cores, could_save }
 import ./machine { Observer }
@@ -10,16 +10,12 @@ import ./nest { Nest }
 import ./pass_log { PassLog }
 import ./schedule { Schedule }
 import ./stamp { Stamp, Tick, is_addition, pack, site_of, tick_of, untouched }
-import ./named_steps { NamedSteps }
-import ./step_count { StepCount }
-import ./travel { Travel }
 
 type Run {
   id: LoopId,
   first_index: Int?,
   passes: PassLog,
-  tallies: List<StepCount> = [],   // For the counters that step by a constant.
-  strides: List<NamedSteps> = [],  // For those that step by a name.
+  first_records: FirstRecords,
   steps_at_entry: Int,
   steps_at_pass: Int,
 }
@@ -51,8 +47,7 @@ pub type Watcher {
   crossings: Map<(LoopId, VariableId, Direction), Crossings> = Map(),
   used_sites: Map<(LoopId, u32), u64> = Map(),  // Each loop's uses again, as 64 sites to a word.
   sites: List<SiteCache>,
-  additions: List<Size>,  // How many times each variable has been added to.
-  motions: List<Motion>,  // By variable.
+  counters: CounterTracker,
   context: ContextId = outside_all_loops,
   contexts: List<Context> = [Context { outer: outside_all_loops, id: 0, depth: 0 }],
   context_ids: Map<(ContextId, LoopId), ContextId> = Map(),
@@ -77,8 +72,7 @@ pub fn Watcher.new(program: Program, cores: Cores) -> Watcher {
     schedules: List.filled(max_loop_depth, Schedule(cores)),
     cells: List.filled(program.memory_size, Cell {}),
     loops: program.loops.map(written => Evidence { even_counters: written.counters }),
-    additions: List.filled(program.variables.size, 0),
-    motions: List.filled(program.variables.size, Motion {}),
+    counters: CounterTracker(program.variables.size),
     sites: program.sites.map(site => {
       variable = program.variables[site.variable]
       may_be_scalar_sum = variable.is_added_to and variable.extents.is_empty()
@@ -111,11 +105,11 @@ pub Watcher is Observer {
       id,
       first_index,
       passes: PassLog(@nest.now),
+      first_records: @counters.start_run(@loops[id].even_counters),
       steps_at_entry: steps,
       steps_at_pass: steps,
     })
 
-    @follow_counters(id)
     @context = @inner_context(id)
     @loops[id].runs += 1
   }
@@ -126,16 +120,10 @@ pub Watcher is Observer {
     run.passes.next_pass(@nest.now)
     @schedules[@runs.size - 1].add_pass(steps - run.steps_at_pass)
     run.steps_at_pass = steps
-    for edit tally in run.tallies { tally.next_pass(@additions[tally.variable]) }
-    for edit stride in run.strides {
-      variable = stride.count.variable
-      edit travels = @motions[variable].travels
-      stride.next_pass(@additions[variable], travels[travels.size - 1].end_pass())
-    }
+    @counters.next_pass(run.first_records)
   }
 
   fn leave_loop(edit self, is_early: Bool, steps: Int) {
-    run_start = @nest.levels[@nest.levels.size - 1].run_start
     @nest.leave()
     @context = @contexts[@context].outer
     run = @runs.pop() else panic("a loop is entered before it's left")
@@ -147,7 +135,7 @@ pub Watcher is Observer {
     seen.has_repeated = seen.has_repeated or run.passes.finished >= 2
     seen.steps += work
     seen.saved_steps += work - @schedules[@runs.size].finish(last_pass)
-    @judge_counters(run, run_start)
+    @counters.end_run(run.first_records, edit seen.even_counters)
   }
 
   fn declare(edit self, base: Address, size: u32) { @cells[base..base + size].fill(Cell {}) }
@@ -164,7 +152,7 @@ pub Watcher is Observer {
 
   fn accumulate(edit self, address: Address, site: SiteId, amount: F64) {
     @check_use(site)
-    @note_step(@sites[site].variable, amount)
+    @counters.note_addition(@sites[site].variable, amount)
     access = pack(@nest.now, site, true)
     @note_read(address, access)
     @note_write(address, access)
