@@ -58,17 +58,18 @@ pub table Reduction | verb: Str {
 // Of the passes that reach the same maximum or minimum, the one whose companions are left.
 pub type Tie = earliest | latest
 
+// Another variable that the `if` of a maximum or a minimum sets.
+pub data Companion {
+  stores: Set<SiteId> = Set(),     // The sites in the block that only store to it.
+  reads_other_cell: Bool = false,  // Does a formula that sets it have a cell that the test doesn't?
+}
+
 // A statement that loads a cell, and then only raises, lowers or scales it.
 pub data Update {
   kind: Reduction,
   store: SiteId,
   tie: Tie = :earliest,
-
-  // The other variables that an `if` sets, each with the sites in its block that only store to it.
-  companions: Map<VariableId, Set<SiteId>> = Map(),
-
-  // The companions that are set by a formula that has an array's cell that isn't in the test.
-  reading_other_cells: Set<VariableId> = Set(),
+  companions: Map<VariableId, Companion> = Map(),
 }
 
 pub data Variable {

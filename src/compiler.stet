@@ -3,9 +3,11 @@
 part assignments, control, expressions, updates
 
 import ./arithmetic { Binary, Unary, is_whole, whole }
+import ./cell_set { CellSet }
 import ./code {
-  Counter, IndexPair, Instruction, Label, Loop, LoopId, Place, Printed, Program, Reduction,
-  Register, Site, SiteId, Step, Tie, Update, Variable, VariableId, max_loop_depth, max_sites,
+  Companion, Counter, IndexPair, Instruction, Label, Loop, LoopId, Place, Printed, Program,
+  Reduction, Register, Site, SiteId, Step, Tie, Update, Variable, VariableId, max_loop_depth,
+  max_sites,
 }
 import ./parser
 import ./syntax {

@@ -33,25 +33,6 @@ test "operators have their usual precedence" {
     == "(f(a[i][2], 0.25) remainder (order add g()))"
 }
 
-test "two cells get the same text exactly when they're written alike" {
-  indexes: List<Text> = [
-    "i", "(i)", "j", "1", "1.0", "1.0000000000000002", "-i", "negate(i)", "not i", "abs(i)",
-    "abs[i]", "i + 1", "1 + i", "i - 1", "i + 1 + j", "(i + 1) + j", "i + (1 + j)", "i, j",
-    "i and j", "i or j",
-  ]
-
-  cells = indexes.map(index => {
-    :assign(_, cell) = parse("x = a[{index}]")[0].action else panic("expected an assignment")
-    cell
-  })
-
-  for cell in cells {
-    for other in cells {
-      expect (cell.cells() == other.cells()) == cell.is_like(other)
-    }
-  }
-}
-
 test "statements need no separators, and comments are skipped" {
   statements = parse("var a[3] # cells\nfor i in 0..3 \{ a[i] += 1 break } print \"a # b\", a[0]")
   expect statements.map(statement => statement.at) == [0, 17, 51]

@@ -60,9 +60,9 @@ spec fn is_sound(program: Program, evidence: Evidence, load: SiteId) -> Bool {
 }
 
 spec fn only_sets_companions(evidence: Evidence, update: Update) -> Bool {
-  every companion, stores in update.companions {
-    carries_no_result(evidence, companion)
-      and every site in (evidence.uses.get(companion) else []) { stores.has(site) }
+  every variable, companion in update.companions {
+    carries_no_result(evidence, variable)
+      and every site in (evidence.uses.get(variable) else []) { companion.stores.has(site) }
   }
 }
 

@@ -63,10 +63,10 @@ fn updates_among(program: Program, evidence: Evidence, sites: [SiteId]) -> List<
 fn owns_companions(evidence: Evidence, update: Update) -> Bool {
   claim result == only_sets_companions(evidence, update)
 
-  update.companions.all((companion, stores) => {
-    has_other_use =
-      evidence.uses.get(companion) is some(sites) and sites.any(site => not stores.has(site))
-    is_read = evidence.usages.get(companion) is some(usage)
+  update.companions.all((variable, companion) => {
+    has_other_use = evidence.uses.get(variable) is some(sites)
+      and sites.any(site => not companion.stores.has(site))
+    is_read = evidence.usages.get(variable) is some(usage)
       and (usage.has(:flow) or usage.has(:sum) or usage.has(:anti))
     not has_other_use and not is_read
   })

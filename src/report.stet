@@ -134,7 +134,8 @@ fn Report.companion(self, found: Finding, leader: VariableId, tie: Tie) -> List<
   goes_with = @program.variables[leader].name
   advice = "companion {name}: it goes with {goes_with}; on a tie, keep the {tie.name} pass's"
   updates = found.updating else panic("a companion has its leader's update")
-  if not @program.updates[updates.first].reading_other_cells.has(found.variable) { return [advice] }
+  companion = @program.updates[updates.first].companions[found.variable]
+  if not companion.reads_other_cell { return [advice] }
   [advice, "  it reads a cell that the test doesn't; check that the index is good in every pass"]
 }
 

@@ -42,7 +42,7 @@ pub type Action =
   | leave_function(Expression?)
   | print(List<PrintItem>)
 
-// Whether the two are the same formula, wherever each is written.
+// Two formulas are *written alike* if they have the same tree, wherever each is in the source.
 pub fn Expression.is_like(self, other: Expression) -> Bool {
   match self {
     :number(a) => other is :number(b) and a == b
@@ -85,35 +85,3 @@ pub fn Expression.names(self) -> List<Text> {
 }
 
 fn names_in(parts: [Expression]) -> List<Text> { parts.flat_map(inner => inner.names()) }
-
-// The cells of arrays that it has, even in indexes. Those that are written alike get the same text.
-pub fn Expression.cells(self) -> Set<Text> {
-  var cells = Set<Text>()
-  _ = spell(self, edit cells)
-  cells
-}
-
-// Writes a formula out with all of its grouping, and adds the text of each of its cells to the set.
-fn spell(formula: Expression, edit cells: Set<Text>) -> Text {
-  match formula {
-    :number(number) => "{number}"
-    :reference(reference) if reference.indexes.is_empty() => reference.name.text
-    :reference(reference) => {
-      cell = "{reference.name.text}[{spell_all(reference.indexes, edit cells)}]"
-      cells.add(cell)
-      cell
-    }
-    :call(call) => "{call.name.text}({spell_all(call.arguments, edit cells)})"
-    :unary(operator, operand) => "({operator.name} {spell(operand, edit cells)})"
-    :chain(first, links) => {
-      rest = links.map(link => " {link.operator.name} {spell(link.operand, edit cells)}")
-      "({spell(first, edit cells)}{rest.join("")})"
-    }
-    :all_of(parts) => "and({spell_all(parts, edit cells)})"
-    :any_of(parts) => "or({spell_all(parts, edit cells)})"
-  }
-}
-
-fn spell_all(parts: [Expression], edit cells: Set<Text>) -> Text {
-  parts.map(inner => spell(inner, edit cells)).join(", ")
-}

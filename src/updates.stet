@@ -29,8 +29,8 @@ fn Compiler.note_comparison(edit self, branch: Branch) {
     (Reduction.maximum, Reduction.minimum)
   }
 
-  @note_replacement(left_kind, tie, left, link.operand, branch.body)
-  @note_replacement(right_kind, tie, link.operand, left, branch.body)
+  @note_replacement(left_kind, tie, left, link.operand, branch)
+  @note_replacement(right_kind, tie, link.operand, left, branch)
 }
 
 // Notes an update if the block sets the compared cell to its rival, and otherwise only sets
@@ -41,11 +41,12 @@ fn Compiler.note_replacement(
   tie: Tie,
   compared: Expression,
   rival: Expression,
-  body: [Statement],
+  branch: Branch,
 ) {
   :reference(cell) = compared else return
-  var own_stores = List<SiteId>(), companions = Map<VariableId, Set<SiteId>>()
-  for statement in body {
+  var tested = CellSet(branch.condition)
+  var own_stores = List<SiteId>(), companions = Map<VariableId, Companion>()
+  for statement in branch.body {
     :assign(target, value) = statement.action else return
     if not are_alike(target.indexes, cell.indexes) or @calls_own_function(value) { return }
     site = @site_of(target)
@@ -53,28 +54,17 @@ fn Compiler.note_replacement(
       if not value.is_like(rival) { return }
       own_stores.push(site)
     } else {
+      edit companion = companions.get_or_insert(@program.sites[site].variable, Companion {})
+      if not tested.has_all_in(value) { companion.reads_other_cell = true }
+
       // An addition, such as `at = at + 1`, reads its target at the same site.
-      edit stores = companions.get_or_insert(@program.sites[site].variable, Set())
-      if term_holding(:reference(target), value) is none { stores.add(site) }
+      if term_holding(:reference(target), value) is none { companion.stores.add(site) }
     }
   }
 
   if own_stores is [store] and not @calls_own_function(compared) {
-    reading_other_cells = @set_from_other_cells(body, compared.cells().union(rival.cells()))
-    @note_update(@site_of(cell), Update { kind, store, tie, companions, reading_other_cells })
+    @note_update(@site_of(cell), Update { kind, store, tie, companions })
   }
-}
-
-// Returns the variables that a block sets by a formula that has any cell but these.
-fn Compiler.set_from_other_cells(self, body: [Statement], cells: Set<Text>) -> Set<VariableId> {
-  var found = Set<VariableId>()
-  for statement in body {
-    if statement.action is :assign(target, value) and not cells.has_all(value.cells()) {
-      found.add(@program.sites[@site_of(target)].variable)
-    }
-  }
-
-  found
 }
 
 fn Compiler.calls_own_function(self, formula: Expression) -> Bool {
