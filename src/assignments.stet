@@ -19,7 +19,7 @@ fn Compiler.assign(edit self, target: Reference, value: Expression) {
   @note_assignment(target, value)
 }
 
-fn Compiler.update(edit self, target: Reference, change: Link) {
+fn Compiler.compound_assign(edit self, target: Reference, change: Link) {
   place = @place(target)
   if change.operator is :add | :subtract {
     amount = @amount(change)

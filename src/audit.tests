@@ -40,19 +40,19 @@ pub fn is_shared(history: [Touch]) -> Bool {
 fn audit_roles(entry: Entry, run: Run, cell: Cell, history: [Touch]) {
   name = cell.name
   if entry.lists("counter", name) { expect follows_pass_number(history, run.passes) }
-  if entry.lists("product", name) { expect is_only_updated(history) }
+  if entry.lists("product", name) { expect is_read_write_pairs(history) }
   if entry.lists("maximum", name) { expect only_moves(history, (from, to) => from <= to) }
   if entry.lists("minimum", name) { expect only_moves(history, (from, to) => from >= to) }
 
   // What's said of a scalar goes for every run, even one whose passes don't share it.
   if cell.indexes.is_empty() {
     expect entry.items.count(item => item.name == name) <= 1
-    if entry.lists("sum", name) { expect is_only_updated(history) }
+    if entry.lists("sum", name) { expect is_read_write_pairs(history) }
   }
 
   match (entry.lists("sum", name), entry.lists("scratch", name)) {
-    (true, true) => expect is_only_updated(history) or is_written_first(history)
-    (true, false) => expect is_only_updated(history) or not is_shared(history)
+    (true, true) => expect is_read_write_pairs(history) or is_written_first(history)
+    (true, false) => expect is_read_write_pairs(history) or not is_shared(history)
     (false, true) => expect is_written_first(history)
     (false, false) => {}
   }
@@ -72,8 +72,8 @@ pub fn value_before(history: [Touch], pass: Int) -> F64 {
   history.last_where(touch => touch.pass < pass)?.value else history[0].value
 }
 
-// An update is a read and then a write in one pass. Any other read is a pass looking at the value.
-fn is_only_updated(history: [Touch]) -> Bool {
+// A pair is a read and then a write in one pass. Any other read is a pass looking at the value.
+fn is_read_write_pairs(history: [Touch]) -> Bool {
   history.chunks(2).all(pair => {
     pair is [first, second] and not first.writes and second.writes and first.pass == second.pass
   })
@@ -158,11 +158,11 @@ fn distances(words: Str, history: [Touch]) -> List<Int> {
 fn is_described(words: Str, history: [Touch], earlier: Size, later: Size) -> Bool {
   is_handed_on =
     not history[later].writes and history[..later].find_last_where(touch => touch.writes) == earlier
-  is_overwritten = history[later].writes and not is_only_updated(history)
+  is_overwritten = history[later].writes and not is_read_write_pairs(history)
   match words {
     "passes add to it in turn, and it's more than a sum" => is_handed_on
     "a pass reads what an earlier pass wrote" =>
-      is_handed_on and not is_only_updated(history[later..].first_items(2))
+      is_handed_on and not is_read_write_pairs(history[later..].first_items(2))
     "a pass overwrites what an earlier pass read" =>
       is_overwritten and not history[..=earlier].any(touch => touch.writes)
     else => is_overwritten and history[earlier].writes

@@ -79,7 +79,7 @@ fn Compiler.statement(edit self, statement: Statement) {
     }
     :variable(name, extents, initial) => @declare(name, extents, initial)
     :assign(target, value) => @assign(target, value)
-    :update(target, change) => @update(target, change)
+    :compound_assign(target, change) => @compound_assign(target, change)
     :choose(branches, otherwise) => {
       @choose(branches, otherwise else [])
       if branches is [only] and otherwise is none { @note_comparison(only) }

@@ -82,7 +82,7 @@ fn Interpreter.statement(edit self, statement: Statement) -> Flow {
       value = @value(formula)
       @write(cell, target.name.at, value)
     }
-    :update(target, change) => {
+    :compound_assign(target, change) => {
       cell = @cell(target)
       operand = @value(change.operand)
       before = @read(cell, target.name.at)

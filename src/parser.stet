@@ -27,7 +27,7 @@ const comparisons: List<(Text, Binary)> = [
 const additions: List<(Text, Binary)> = [("+", :add), ("-", :subtract)]
 const products: List<(Text, Binary)> = [("*", :multiply), ("/", :divide), ("%", :remainder)]
 
-const updates: List<(Text, Binary)> = [
+const compound_assignments: List<(Text, Binary)> = [
   ("+=", :add),
   ("-=", :subtract),
   ("*=", :multiply),
@@ -156,8 +156,8 @@ fn parse_assignment_or_call(edit input: Scanner, name: Name) -> Action {
   if not is_name(name.text) { fail input.error_at(name.at, "expected a statement") }
   if input.eat_token("(") { return :call(parse_call(edit input, name)) }
   target = Reference { name, indexes: parse_indexes(edit input) }
-  if eat_operator(edit input, updates) is some(operator) {
-    return :update(target, Link { operator, operand: parse_expression(edit input) })
+  if eat_operator(edit input, compound_assignments) is some(operator) {
+    return :compound_assign(target, Link { operator, operand: parse_expression(edit input) })
   }
 
   :assign(target, parse_definition(edit input))

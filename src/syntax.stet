@@ -33,7 +33,7 @@ pub type Action =
   | variable(name: Name, extents: List<Expression>, initial: Expression)
   | function(name: Name, parameters: List<Name>, body: List<Statement>)
   | assign(Reference, Expression)
-  | update(Reference, Link)
+  | compound_assign(Reference, Link)  // `+=` and its like.
   | call(Call)
   | choose(branches: List<Branch>, otherwise: List<Statement>?)
   | for_loop(index: Name, from: Expression, to: Expression, body: List<Statement>)
