@@ -35,14 +35,14 @@ pub data Sightings { count: Int = 0, nearest: Dependency? = none }
 pub data Crossings { plain: SiteId? = none, addition: SiteId? = none }
 
 // How the passes of one loop shared one variable.
-pub data Usage {
+pub data Sharing {
   flow: Sightings = Sightings {},
   sum: Sightings = Sightings {},
   anti: Sightings = Sightings {},
   output: Sightings = Sightings {},
 
   // A load or a store of a cell that the same run also adds to, or of a scalar that anything does.
-  plain_use: SiteId? = none,
+  read_or_set_site: SiteId? = none,
 
   // Did a run read a cell that several passes wrote, before it was rewritten?
   is_read_within: Bool = false,
@@ -54,15 +54,15 @@ pub data Usage {
   results: Crossings = Crossings {},
 }
 
-pub fn Usage.input_site(self) -> SiteId? { @apart_from_sums(@inputs) }
-pub fn Usage.result_site(self) -> SiteId? { @apart_from_sums(@results) }
+pub fn Sharing.input_site(self) -> SiteId? { @apart_from_sums(@inputs) }
+pub fn Sharing.result_site(self) -> SiteId? { @apart_from_sums(@results) }
 
 // A sum's totals are put together outside the passes, so they don't need a pass's copy.
-fn Usage.apart_from_sums(self, crossings: Crossings) -> SiteId? {
+fn Sharing.apart_from_sums(self, crossings: Crossings) -> SiteId? {
   if @has(:sum) { crossings.plain } else { crossings.plain else crossings.addition }
 }
 
-pub inline fn Usage.sightings(self, kind: DependencyKind) -> edit Sightings {
+pub inline fn Sharing.sightings(self, kind: DependencyKind) -> edit Sightings {
   match kind {
     :flow => @flow
     :sum => @sum
@@ -71,7 +71,7 @@ pub inline fn Usage.sightings(self, kind: DependencyKind) -> edit Sightings {
   }
 }
 
-pub fn Usage.has(self, kind: DependencyKind) -> Bool {
+pub fn Sharing.has(self, kind: DependencyKind) -> Bool {
   // The verdict's rules use this too, so a slip in `sightings` would change them with the code.
   claim result == match kind {
     :flow => @flow.nearest is not none
@@ -83,7 +83,7 @@ pub fn Usage.has(self, kind: DependencyKind) -> Bool {
   @sightings(kind).nearest is not none
 }
 
-pub fn Usage.is_shared(self) -> Bool {
+pub fn Sharing.is_shared(self) -> Bool {
   claim result == not every kind: DependencyKind { not @has(kind) }
 
   @has(:flow) or @has(:sum) or @has(:anti) or @has(:output)
@@ -99,7 +99,7 @@ pub data Evidence {
   has_repeated: Bool = false,  // Did any run finish two passes?
   steps: Int = 0,              // This includes inner loops and calls.
   saved_steps: Int = 0,        // What spreading every run across the cores would save.
-  usages: Map<VariableId, Usage> = Map(),
+  sharing: Map<VariableId, Sharing> = Map(),
   uses: Uses = Map(),
 
   // The loop's counters that all the finished passes of a run stepped equally often, in every run.

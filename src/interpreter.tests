@@ -4,7 +4,7 @@
 import ./arithmetic { Binary, Unary, whole }
 import ./parser
 import ./printed_report { Entry }
-import ./spreading { Sharing, run_as_advised }
+import ./spreading { Spread, run_as_advised }
 import ./syntax { Call, Expression, Name, Reference, Statement }
 
 // `born` is the number of declarations that had run before this cell's.
@@ -34,7 +34,7 @@ pub type Interpreter {
   functions: Map<Text, Frozen<Function>> = Map(),
   open_runs: List<Size> = [],
   advice: Entry? = none,
-  sharing: Sharing = :core_each,
+  spread: Spread = :core_each,
   declarations: Int = 0,
   pub readonly runs: List<Run> = [],
   pub readonly printed: List<Text> = [],
@@ -43,8 +43,8 @@ pub type Interpreter {
 }
 
 // The model has to be free of mistakes. With a report's entry, that loop is run as it advises.
-pub fn interpret(source: Str, advice: Entry? = none, sharing: Sharing = :core_each) -> Interpreter {
-  var interpreter = Interpreter { advice, sharing }
+pub fn interpret(source: Str, advice: Entry? = none, spread: Spread = :core_each) -> Interpreter {
+  var interpreter = Interpreter { advice, spread }
   _ = interpreter.block(parser.parse(source))
   interpreter
 }
@@ -120,7 +120,7 @@ fn Interpreter.statement(edit self, statement: Statement) -> Flow {
 
 fn Interpreter.run_loop(edit self, written: Loop) -> Flow {
   ending = if @advice is some(advice) and advice.at == written.at {
-    run_as_advised(edit self, written, advice, @sharing)
+    run_as_advised(edit self, written, advice, @spread)
   } else {
     @run_in_order(written)
   }

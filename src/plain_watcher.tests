@@ -1,7 +1,7 @@
 // The slow and obvious way to gather evidence. It has no stamps and no nesting levels: it takes one
 // run of one loop at a time, and searches the whole list of its accesses.
 import ./code { Address, Counter, LoopId, Program, SiteId, Variable, VariableId }
-import ./evidence { Access, AccessKind, Crossings, Dependency, DependencyKind, Evidence, Usage }
+import ./evidence { Access, AccessKind, Crossings, Dependency, DependencyKind, Evidence, Sharing }
 import ./tracing { Event }
 
 // A cell is an address, and the number of times that its variable had been declared.
@@ -52,16 +52,16 @@ pub fn plain_evidence(program: Program, events: [Event]) -> List<Evidence> {
       }
 
       history = run.touches[..i].filter(other => other.cell == touch.cell)
-      if plain_use(program.variables[variable], touch, history) is some(site) {
-        edit usage = seen.usages.get_or_insert(variable, Usage {})
-        usage.plain_use = usage.plain_use else site
+      if read_or_set_site(program.variables[variable], touch, history) is some(site) {
+        edit sharing = seen.sharing.get_or_insert(variable, Sharing {})
+        sharing.read_or_set_site = sharing.read_or_set_site else site
       }
 
       for (kind, source) in sources(touch, history) {
-        edit usage = seen.usages.get_or_insert(variable, Usage {})
-        if kind is :output and history.any(other => other.reads()) { usage.is_read_within = true }
+        edit sharing = seen.sharing.get_or_insert(variable, Sharing {})
+        if kind is :output and history.any(other => other.reads()) { sharing.is_read_within = true }
 
-        edit sightings = usage.sightings(kind)
+        edit sightings = sharing.sightings(kind)
         sightings.count += 1
         if sightings.nearest is some(best)
             and best.later.pass - best.earlier.pass <= touch.access.pass - source.access.pass {
@@ -84,9 +84,9 @@ pub fn plain_evidence(program: Program, events: [Event]) -> List<Evidence> {
     reads = own_runs.flat_map(run => run.inputs())
     results = own_runs.flat_map(run => run.results(events))
     writes = results.sorted_by(((read_at, _)) => read_at).map(((_, write)) => write)
-    for variable, edit usage in seen.usages {
-      usage.inputs = first_of(reads, program, variable)
-      usage.results = first_of(writes, program, variable)
+    for variable, edit sharing in seen.sharing {
+      sharing.inputs = first_of(reads, program, variable)
+      sharing.results = first_of(writes, program, variable)
     }
   }
 
@@ -162,7 +162,7 @@ fn sources(touch: Touch, history: [Touch]) -> List<(DependencyKind, Touch)> {
   found
 }
 
-fn plain_use(variable: Variable, touch: Touch, history: [Touch]) -> SiteId? {
+fn read_or_set_site(variable: Variable, touch: Touch, history: [Touch]) -> SiteId? {
   if not touch.adds() {
     if variable.extents.is_empty() and variable.is_added_to { return touch.access.site }
     return if history.any(other => other.adds()) { touch.access.site } else { none }

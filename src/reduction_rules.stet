@@ -67,6 +67,6 @@ spec fn only_sets_companions(evidence: Evidence, update: Update) -> Bool {
 }
 
 pub spec fn carries_no_result(evidence: Evidence, variable: VariableId) -> Bool {
-  usage = evidence.usages.get(variable) else return true
-  usage.flow.nearest is none and usage.sum.nearest is none and usage.anti.nearest is none
+  sharing = evidence.sharing.get(variable) else return true
+  sharing.flow.nearest is none and sharing.sum.nearest is none and sharing.anti.nearest is none
 }

@@ -66,8 +66,8 @@ fn owns_companions(evidence: Evidence, update: Update) -> Bool {
   update.companions.all((variable, companion) => {
     has_other_use = evidence.uses.get(variable) is some(sites)
       and sites.any(site => not companion.stores.has(site))
-    is_read = evidence.usages.get(variable) is some(usage)
-      and (usage.has(:flow) or usage.has(:sum) or usage.has(:anti))
+    is_read = evidence.sharing.get(variable) is some(sharing)
+      and (sharing.has(:flow) or sharing.has(:sum) or sharing.has(:anti))
     not has_other_use and not is_read
   })
 }

@@ -2,7 +2,7 @@
 import scan { LineIndex }
 import unicode
 import ./code { Address, Counter, Program, SiteId, Tie, Variable, VariableId }
-import ./evidence { Access, Dependency, DependencyKind, Usage }
+import ./evidence { Access, Dependency, DependencyKind, Sharing }
 import ./gain { Cores, speedup }
 import ./machine { Outcome }
 import ./verdict { Assessment, Finding, Role }
@@ -95,7 +95,7 @@ fn Report.finding(self, found: Finding, entry: Assessment) -> List<Text> {
   name = variable.name
   (totals, copies) = targets(variable, found.role)
   sum = "sum {name}: passes only add to {totals}; keep a total on each core"
-  scratch = @scratch(name, copies, found.usage)
+  scratch = @scratch(name, copies, found.sharing)
   match found.role {
     :counter => counter_advice(name, entry.evidence.even_counters[found.variable])
     :sum => [sum]
@@ -139,9 +139,9 @@ fn Report.companion(self, found: Finding, leader: VariableId, tie: Tie) -> List<
   [advice, "  it reads a cell that the test doesn't; check that the index is good in every pass"]
 }
 
-fn Report.scratch(self, name: Str, cells: Str, usage: Usage) -> List<Text> {
+fn Report.scratch(self, name: Str, cells: Str, sharing: Sharing) -> List<Text> {
   advice = "scratch {name}: passes write {cells} before any read; give each a copy"
-  if usage.result_site() is not none { return [advice + ", and keep the last one written"] }
+  if sharing.result_site() is not none { return [advice + ", and keep the last one written"] }
   if @outcome.is_finished { return [advice] }
   [advice, "  the model was stopped, so check whether it reads this after the loop"]
 }
@@ -162,7 +162,7 @@ table explanation(kind: DependencyKind) -> Str {
 
 fn Report.obstacle(self, found: Finding, kind: DependencyKind, index: Text?) -> List<Text> {
   variable = @program.variables[found.variable]
-  sightings = found.usage.sightings(kind)
+  sightings = found.sharing.sightings(kind)
   nearest = sightings.nearest else panic("an obstacle is of a kind that was seen")
   distance = counted(nearest.distance(), "pass", "passes")
   count = sightings.count.with_commas()
@@ -184,17 +184,17 @@ fn Report.obstacle(self, found: Finding, kind: DependencyKind, index: Text?) -> 
 
 // Says what keeps additions from being a sum, or writes from being scratch.
 fn Report.remark(self, found: Finding, kind: DependencyKind) -> Text? {
-  if kind is :sum and found.usage.plain_use is some(site) {
+  if kind is :sum and found.sharing.read_or_set_site is some(site) {
     return "the loop also reads or sets it at {@site_position(site)}"
   }
 
   // A scalar can be scratch though it's read afterward, since its last value can be kept.
   is_array = not @program.variables[found.variable].extents.is_empty()
-  if kind is :output and is_array and found.usage.result_site() is some(site) {
+  if kind is :output and is_array and found.sharing.result_site() is some(site) {
     return "it isn't scratch: what the loop writes at {@site_position(site)} is read afterward"
   }
 
-  if kind is :output and found.usage.input_site() is some(site) {
+  if kind is :output and found.sharing.input_site() is some(site) {
     return "it isn't scratch: a pass uses a value from before the loop at {@site_position(site)}"
   }
 

@@ -34,8 +34,8 @@ inline fn Watcher.note_read(edit self, address: Address, access: Stamp) {
   }
 
   @check_crossings(cell, access, written_depth)
-  @check_plain_use(cell.last_write, access)
-  if is_addition(access) { @check_plain_use(cell.last_read, access) }
+  @check_read_or_set(cell.last_write, access)
+  if is_addition(access) { @check_read_or_set(cell.last_read, access) }
   @cells[address].last_read = access
 }
 
@@ -54,7 +54,7 @@ inline fn Watcher.note_write(edit self, address: Address, access: Stamp) {
 
   each_level(@cells[address].kept, level => @check_overwrite(level, address, access))
   if not is_addition(access) {
-    @check_plain_use(cell.last_write, access)
+    @check_read_or_set(cell.last_write, access)
     @check_rewrite(address, access, read_depth)
   }
 
@@ -67,8 +67,8 @@ inline fn Watcher.check_rewrite(edit self, address: Address, access: Stamp, read
   level = @nest.carrier(tick_of(last_write)) else return
   @charge(level, :output, address, last_write, access)
   if level < read_depth {
-    slot = @usage_slot(@runs[level].id, site_of(access))
-    @usages[slot].is_read_within = true
+    slot = @sharing_slot(@runs[level].id, site_of(access))
+    @sharing[slot].is_read_within = true
   }
 }
 

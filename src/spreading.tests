@@ -7,7 +7,7 @@ import ./interpreter { Cell, Flow, Interpreter, Loop, Run }
 import ./printed_report { Entry, between }
 
 // With a core each, the passes run backward.
-pub type Sharing = core_each | drawn(seed: u32)
+pub type Spread = core_each | drawn(seed: u32)
 
 type Counter { cell: Cell, start: F64, stride: F64 }
 type Partial { cell: Cell, kind: Reduction, start: F64 }
@@ -33,7 +33,7 @@ pub fn run_as_advised(
   edit interpreter: Interpreter,
   written: Loop,
   advice: Entry,
-  sharing: Sharing,
+  spread: Spread,
 ) -> Flow {
   // A rehearsal stands in for the engineer, who has to find the loop's end and its strides.
   var rehearsal = interpreter.without_history()
@@ -51,7 +51,7 @@ pub fn run_as_advised(
   first_seen = interpreter.seen.size
   var seen_by_pass = List.filled(run.passes, List<F64>())
   var left_by_pass: List<Memory> = List.filled(run.passes, Map())
-  for passes in reverse share(run.passes, sharing) {
+  for passes in reverse share(run.passes, spread) {
     plan.prepare_core(edit interpreter.memory)
     for pass in passes {
       plan.prepare_pass(edit interpreter.memory, pass)
@@ -73,8 +73,8 @@ pub fn run_as_advised(
 }
 
 // Returns each core's passes, in order.
-fn share(passes: Int, sharing: Sharing) -> List<List<Int>> {
-  :drawn(seed) = sharing else return List.filled_by(passes, i => [i + 1])
+fn share(passes: Int, spread: Spread) -> List<List<Int>> {
+  :drawn(seed) = spread else return List.filled_by(passes, i => [i + 1])
   var rng = random.new(seed)
   var cores = List.filled(2 + rng.below(3), List<Int>())
   for pass in 1..=passes { cores[rng.below(cores.size)].push(pass) }

@@ -2,7 +2,7 @@
 part verdict_rules
 
 import ./code { Counter, Loop, LoopId, Program, Reduction, Tie, Variable, VariableId }
-import ./evidence { Crossings, DependencyKind, Evidence, Usage }
+import ./evidence { Crossings, DependencyKind, Evidence, Sharing }
 import ./reductions { Updating, carries_no_result, fits_uses }
 
 pub table Verdict   | words: Str          | is_safe: Bool {
@@ -22,7 +22,7 @@ pub type Role =
   | obstacle(DependencyKind)
 
 // A companion's `updating` is its leader's.
-pub data Finding { variable: VariableId, role: Role, usage: Usage, updating: Updating? }
+pub data Finding { variable: VariableId, role: Role, sharing: Sharing, updating: Updating? }
 
 pub data Assessment { id: LoopId, verdict: Verdict, findings: List<Finding>, evidence: Evidence }
 
@@ -50,12 +50,14 @@ fn assess(program: Program, id: LoopId, evidence: Evidence) -> Assessment {
   claim follows_evidence(program, result)
 
   var shared = List<Finding>()
-  for variable, usage in evidence.usages {
-    if usage.is_shared() { shared.push(finding_on(program, evidence, variable, usage)) }
+  for variable, sharing in evidence.sharing {
+    if sharing.is_shared() {
+      shared.push(finding_on(program, evidence, variable, sharing))
+    }
   }
 
-  prove every variable, usage in evidence.usages {
-    if usage.is_shared() { shared.any(found => found.variable == variable) }
+  prove every variable, sharing in evidence.sharing {
+    if sharing.is_shared() { shared.any(found => found.variable == variable) }
   }
 
   findings = with_companions(program, evidence, shared)
@@ -78,19 +80,26 @@ fn verdict_on(written: Loop, findings: [Finding], has_repeated: Bool) -> Verdict
 }
 
 // Only what would otherwise be an obstacle can be a reduction, or a counter that steps by a name.
-fn finding_on(program: Program, evidence: Evidence, variable: VariableId, usage: Usage) -> Finding {
+fn finding_on(
+  program: Program,
+  evidence: Evidence,
+  variable: VariableId,
+  sharing: Sharing,
+) -> Finding {
   claim result.variable == variable
-  claim if identical(evidence.usages.get(variable), usage) { was_seen(program, evidence, result) }
+  claim if identical(evidence.sharing.get(variable), sharing) {
+    was_seen(program, evidence, result)
+  }
 
   counter = evidence.even_counters.get(variable)
-  var role = role_of(program.variables[variable], usage, counter?.step is some(:constant(_)))
+  var role = role_of(program.variables[variable], sharing, counter?.step is some(:constant(_)))
   updating = reductions.judge(program, evidence, variable)
   if role is :obstacle(_) and updating is some(updates) and updates.other_use is none {
     role = :reduction(updates.kind)
   }
 
   if role is :obstacle(_) and counter is not none { role = :counter }
-  Finding { variable, role, usage, updating }
+  Finding { variable, role, sharing, updating }
 }
 
 // Lists the companions of each maximum and minimum, in place of any findings of their own.
@@ -126,25 +135,25 @@ fn companions_of(program: Program, evidence: Evidence, leader: Finding) -> List<
   update.companions.keys().map(variable => Finding {
     variable,
     role: :companion(leader.variable, update.tie),
-    usage: evidence.usages.get(variable) else Usage {},
+    sharing: evidence.sharing.get(variable) else Sharing {},
     updating: leader.updating,
   })
 }
 
 // If a variable has several kinds of obstacle, this gives the one that's hardest to remove.
-fn role_of(variable: Variable, usage: Usage, is_constant_counter: Bool) -> Role {
-  require usage.is_shared()
-  claim fits_role(result, variable, usage, is_constant_counter)
+fn role_of(variable: Variable, sharing: Sharing, is_constant_counter: Bool) -> Role {
+  require sharing.is_shared()
+  claim fits_role(result, variable, sharing, is_constant_counter)
 
   if is_constant_counter { return :counter }
-  if usage.has(:flow) { return :obstacle(:flow) }
-  if usage.has(:sum) and usage.plain_use is not none { return :obstacle(:sum) }
-  if usage.has(:anti) { return :obstacle(:anti) }
-  if not usage.has(:output) { return :sum }
-  if usage.input_site() is not none { return :obstacle(:output) }
+  if sharing.has(:flow) { return :obstacle(:flow) }
+  if sharing.has(:sum) and sharing.read_or_set_site is not none { return :obstacle(:sum) }
+  if sharing.has(:anti) { return :obstacle(:anti) }
+  if not sharing.has(:output) { return :sum }
+  if sharing.input_site() is not none { return :obstacle(:output) }
 
   // It's easy to keep a scalar's last value, but not to find the last writer of each of many cells.
-  is_result = usage.result_site() is not none or not usage.is_read_within
+  is_result = sharing.result_site() is not none or not sharing.is_read_within
   if is_result and not variable.extents.is_empty() { return :obstacle(:output) }
-  if usage.has(:sum) { :sum_and_scratch } else { :scratch }
+  if sharing.has(:sum) { :sum_and_scratch } else { :scratch }
 }

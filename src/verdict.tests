@@ -262,7 +262,7 @@ test "the random models have every kind of finding" {
 }
 
 fn keeps_last(found: Finding) -> Bool {
-  found.role is :scratch | :sum_and_scratch and found.usage.result_site() is not none
+  found.role is :scratch | :sum_and_scratch and found.sharing.result_site() is not none
 }
 
 // This asks what the user relies on, without any notion of a dependency.

@@ -6,10 +6,10 @@ part of verdict
 // judges.
 spec fn hides_no_result(entry: Assessment) -> Bool {
   is_safe = entry.verdict is :independent | :safe_with_changes
-  entry.verdict.is_safe == is_safe and every variable, usage in entry.evidence.usages {
-    is_ordered = usage.flow.nearest is not none
-      or usage.sum.nearest is not none
-      or usage.anti.nearest is not none
+  entry.verdict.is_safe == is_safe and every variable, sharing in entry.evidence.sharing {
+    is_ordered = sharing.flow.nearest is not none
+      or sharing.sum.nearest is not none
+      or sharing.anti.nearest is not none
     if is_safe and is_ordered {
       entry.findings.any(
         found => found.variable == variable
@@ -30,15 +30,15 @@ spec fn follows_evidence(program: Program, entry: Assessment) -> Bool {
 }
 
 spec fn lists_all_that_is_shared(entry: Assessment) -> Bool {
-  every variable, usage in entry.evidence.usages {
-    if usage.is_shared() { entry.findings.any(found => found.variable == variable) }
+  every variable, sharing in entry.evidence.sharing {
+    if sharing.is_shared() { entry.findings.any(found => found.variable == variable) }
   }
 }
 
 spec fn was_seen(program: Program, evidence: Evidence, found: Finding) -> Bool {
-  evidence.usages.get(found.variable) is some(usage)
-    and identical(found.usage, usage)
-    and usage.is_shared()
+  evidence.sharing.get(found.variable) is some(sharing)
+    and identical(found.sharing, sharing)
+    and sharing.is_shared()
     and program.variables.get(found.variable) is some(variable)
     and fits_uses(found.updating, program, evidence, found.variable)
     and fits_updates(found, variable, evidence.even_counters.get(found.variable))
@@ -55,19 +55,19 @@ spec fn fits_updates(found: Finding, variable: Variable, counter: Counter?) -> B
       is_only_updated
         and found.updating?.kind == kind
         and not is_constant_counter
-        and not is_harmless(variable, found.usage)
+        and not is_harmless(variable, found.sharing)
     }
-    :counter if is_named_counter => not is_only_updated and not is_harmless(variable, found.usage)
+    :counter if is_named_counter => not is_only_updated and not is_harmless(variable, found.sharing)
     :obstacle(_) if is_only_updated or is_named_counter => false
-    else => fits_role(found.role, variable, found.usage, is_constant_counter)
+    else => fits_role(found.role, variable, found.sharing, is_constant_counter)
   }
 }
 
 // A companion is set by the update of a shared variable that has no other use, and has its tie.
 spec fn accompanies(program: Program, evidence: Evidence, found: Finding) -> Bool {
   found.role is :companion(leader, tie)
-    and evidence.usages.get(leader) is some(usage)
-    and usage.is_shared()
+    and evidence.sharing.get(leader) is some(sharing)
+    and sharing.is_shared()
     and fits_uses(found.updating, program, evidence, leader)
     and found.updating is some(updates)
     and updates.other_use is none
@@ -85,48 +85,53 @@ spec fn has_its_companions(program: Program, found: Finding, findings: [Finding]
     }
 }
 
-spec fn fits_role(role: Role, variable: Variable, usage: Usage, is_constant_counter: Bool) -> Bool {
+spec fn fits_role(
+  role: Role,
+  variable: Variable,
+  sharing: Sharing,
+  is_constant_counter: Bool,
+) -> Bool {
   if is_constant_counter { return role is :counter }
-  harmless = is_harmless(variable, usage)
+  harmless = is_harmless(variable, sharing)
   match role {
     :counter | :reduction(_) | :companion(_, _) => false
-    :sum => harmless and usage.has(:sum) and not usage.has(:output)
-    :scratch => harmless and usage.has(:output) and not usage.has(:sum)
-    :sum_and_scratch => harmless and usage.has(:sum) and usage.has(:output)
-    :obstacle(kind) => not harmless and usage.has(kind) and is_hardest(kind, usage)
+    :sum => harmless and sharing.has(:sum) and not sharing.has(:output)
+    :scratch => harmless and sharing.has(:output) and not sharing.has(:sum)
+    :sum_and_scratch => harmless and sharing.has(:sum) and sharing.has(:output)
+    :obstacle(kind) => not harmless and sharing.has(kind) and is_hardest(kind, sharing)
   }
 }
 
-spec fn is_harmless(variable: Variable, usage: Usage) -> Bool {
-  not usage.has(:flow)
-    and not usage.has(:anti)
-    and (not usage.has(:sum) or usage.plain_use is none)
-    and (not usage.has(:output) or can_be_copied(variable, usage))
+spec fn is_harmless(variable: Variable, sharing: Sharing) -> Bool {
+  not sharing.has(:flow)
+    and not sharing.has(:anti)
+    and (not sharing.has(:sum) or sharing.read_or_set_site is none)
+    and (not sharing.has(:output) or can_be_copied(variable, sharing))
 }
 
 // A lesser obstacle never hides a harder one, and a true sum is never cited as one.
-spec fn is_hardest(kind: DependencyKind, usage: Usage) -> Bool {
-  has_seen_total = usage.has(:sum) and usage.plain_use is not none
+spec fn is_hardest(kind: DependencyKind, sharing: Sharing) -> Bool {
+  has_seen_total = sharing.has(:sum) and sharing.read_or_set_site is not none
   match kind {
     :flow => true
-    :sum => not usage.has(:flow) and has_seen_total
-    :anti => not usage.has(:flow) and not has_seen_total
-    :output => not usage.has(:flow) and not has_seen_total and not usage.has(:anti)
+    :sum => not sharing.has(:flow) and has_seen_total
+    :anti => not sharing.has(:flow) and not has_seen_total
+    :output => not sharing.has(:flow) and not has_seen_total and not sharing.has(:anti)
   }
 }
 
-spec fn can_be_copied(variable: Variable, usage: Usage) -> Bool {
-  is_workspace = usage.is_read_within and only_sums_cross(usage, usage.results)
-  only_sums_cross(usage, usage.inputs) and (variable.extents.is_empty() or is_workspace)
+spec fn can_be_copied(variable: Variable, sharing: Sharing) -> Bool {
+  is_workspace = sharing.is_read_within and only_sums_cross(sharing, sharing.results)
+  only_sums_cross(sharing, sharing.inputs) and (variable.extents.is_empty() or is_workspace)
 }
 
-spec fn only_sums_cross(usage: Usage, crossings: Crossings) -> Bool {
-  crossings.plain is none and (crossings.addition is none or usage.has(:sum))
+spec fn only_sums_cross(sharing: Sharing, crossings: Crossings) -> Bool {
+  crossings.plain is none and (crossings.addition is none or sharing.has(:sum))
 }
 
 spec fn fits_verdict(entry: Assessment, written: Loop) -> Bool {
   has_obstacle = entry.findings.any(found => found.role is :obstacle(_))
-  shares_nothing = every _, usage in entry.evidence.usages { not usage.is_shared() }
+  shares_nothing = every _, sharing in entry.evidence.sharing { not sharing.is_shared() }
   needs_no_change = shares_nothing and written.exit_at is none and not written.prints
   match entry.verdict {
     :blocked => has_obstacle

@@ -3,7 +3,7 @@ part crossings, roles, shadow
 
 import ./code { Address, Loop, LoopId, Program, SiteId, VariableId, max_loop_depth }
 import ./counters { CounterTracker, FirstRecords }
-import ./evidence { Access, AccessKind, Crossings, Dependency, DependencyKind, Evidence, Usage }
+import ./evidence { Access, AccessKind, Crossings, Dependency, DependencyKind, Evidence, Sharing }
 import ./gain { Cores, could_save }
 import ./machine { Observer }
 import ./nest { Nest }
@@ -27,8 +27,8 @@ type SiteCache {
   is_updated: Bool,
   id: LoopId? = none,
   slot: Size = 0,
-  plain_run: Tick = 0,  // Every open run that had begun by then has a plain use of the variable.
-  used_run: Tick = 0,   // Every open run that had begun by then has the site among its uses.
+  read_or_set_run: Tick = 0,  // Every open run that had begun by then has read or set the variable.
+  used_run: Tick = 0,         // Every open run that had begun by then has the site among its uses.
   input_of: Noted = Noted {},
   result_of: Noted = Noted {},
   used_in: Noted = Noted {},
@@ -42,8 +42,8 @@ pub type Watcher {
   cells: List<Cell>,
   kept_reads: List<List<Stamp>> = List.filled(max_loop_depth, []),  // By level, and then address.
   loops: List<Evidence>,
-  usages: List<Usage> = [],
-  usage_slots: Map<(LoopId, VariableId), Size> = Map(),
+  sharing: List<Sharing> = [],
+  sharing_slots: Map<(LoopId, VariableId), Size> = Map(),
   crossings: Map<(LoopId, VariableId, Direction), Crossings> = Map(),
   used_sites: Map<(LoopId, u32), u64> = Map(),  // Each loop's uses again, as 64 sites to a word.
   sites: List<SiteCache>,
@@ -87,9 +87,9 @@ pub fn Watcher.evidence(self) -> List<Evidence> {
   claim every seen in result { could_save(@cores, seen.steps, seen.saved_steps) }
 
   var loops = @loops
-  for (id, variable), slot in @usage_slots {
-    loops[id].usages[variable] = Usage {
-      ..@usages[slot],
+  for (id, variable), slot in @sharing_slots {
+    loops[id].sharing[variable] = Sharing {
+      ..@sharing[slot],
       inputs: @crossings.get((id, variable, :input)) else Crossings {},
       results: @crossings.get((id, variable, :result)) else Crossings {},
     }
@@ -160,15 +160,15 @@ pub Watcher is Observer {
 }
 
 // Returns where to record how a loop uses the variable that a site accesses.
-inline fn Watcher.usage_slot(edit self, id: LoopId, site: SiteId) -> Size {
-  if @sites[site].id != id { @look_up_usage(id, site) }
+inline fn Watcher.sharing_slot(edit self, id: LoopId, site: SiteId) -> Size {
+  if @sites[site].id != id { @look_up_sharing(id, site) }
   @sites[site].slot
 }
 
-fn Watcher.look_up_usage(edit self, id: LoopId, site: SiteId) {
+fn Watcher.look_up_sharing(edit self, id: LoopId, site: SiteId) {
   variable = @sites[site].variable
-  slot = @usage_slots.get_or_insert((id, variable), @usages.size)
-  if slot == @usages.size { @usages.push(Usage {}) }
+  slot = @sharing_slots.get_or_insert((id, variable), @sharing.size)
+  if slot == @sharing.size { @sharing.push(Sharing {}) }
   @sites[site] = SiteCache { ..@sites[site], id, slot }
 }
 
@@ -181,8 +181,8 @@ inline fn Watcher.charge(
   earlier: Stamp,
   later: Stamp,
 ) {
-  slot = @usage_slot(@runs[level].id, site_of(later))
-  edit sightings = @usages[slot].sightings(kind)
+  slot = @sharing_slot(@runs[level].id, site_of(later))
+  edit sightings = @sharing[slot].sightings(kind)
   sightings.count += 1
   if sightings.nearest is some(nearest) and nearest.distance() == 1 { return }
 

@@ -19,9 +19,9 @@ fn charges(source: Str) -> Text {
   program = compiler.compile("var x var y var a[20] var g[5, 5] " + source)
   var found = List<Text>()
   for id, seen in watch(program) {
-    for _, usage in seen.usages {
+    for _, sharing in seen.sharing {
       for kind in DependencyKind.all {
-        nearest = usage.sightings(kind).nearest else continue
+        nearest = sharing.sightings(kind).nearest else continue
         found.push(
           "{program.loops[id].index else "while"} {kind.name} {nearest.earlier.pass}-{nearest.later.pass}"
         )
