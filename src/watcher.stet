@@ -1,5 +1,5 @@
 // Follows a run of the machine, and gathers the evidence on every loop at once.
-part crossings, roles, shadow
+part contexts, crossings, shadow, sums, uses
 
 import ./code { Address, Loop, LoopId, Program, SiteId, VariableId, max_loop_depth }
 import ./counters { CounterTracker, FirstRecords }
@@ -20,19 +20,25 @@ type Run {
   steps_at_pass: Int,
 }
 
-// A site nearly always charges the same loop as it did last time, which saves a hash lookup.
+// What an access at one site would otherwise have to look up. It only saves time.
 type SiteCache {
+  // These three are copied from the program.
   variable: VariableId,
-  may_be_scalar_sum: Bool,
-  is_updated: Bool,
-  id: LoopId? = none,
-  slot: Size = 0,
-  read_or_set_run: Tick = 0,  // Every open run that had begun by then has read or set the variable.
-  used_run: Tick = 0,         // Every open run that had begun by then has the site among its uses.
-  input_of: Noted = Noted {},
-  result_of: Noted = Noted {},
-  used_in: Noted = Noted {},
+  may_be_scalar_sum: Bool,  // Is the variable a scalar that something adds to?
+  is_updated: Bool,         // Is it the target or a companion of any update?
+
+  last_charge: LastCharge = LastCharge {},
+
+  // Every open run that had begun by then is known to read or set the variable (sums.stet).
+  read_or_set_run: Tick = 0,
+
+  crossings: CrossingCache = CrossingCache {},  // See crossings.stet.
+  uses: UseCache = UseCache {},                 // See uses.stet.
 }
+
+// The loop that a site last charged, and the slot of its Sharing. A site nearly always charges the
+// same loop again, so this saves a hash lookup.
+type LastCharge { id: LoopId? = none, slot: Size = 0 }
 
 pub type Watcher {
   pub readonly cores: Cores,
@@ -45,7 +51,7 @@ pub type Watcher {
   sharing: List<Sharing> = [],
   sharing_slots: Map<(LoopId, VariableId), Size> = Map(),
   crossings: Map<(LoopId, VariableId, Direction), Crossings> = Map(),
-  used_sites: Map<(LoopId, u32), u64> = Map(),  // Each loop's uses again, as 64 sites to a word.
+  listed_uses: ListedUses = ListedUses {},
   sites: List<SiteCache>,
   counters: CounterTracker,
   context: ContextId = outside_all_loops,
@@ -161,15 +167,15 @@ pub Watcher is Observer {
 
 // Returns where to record how a loop uses the variable that a site accesses.
 inline fn Watcher.sharing_slot(edit self, id: LoopId, site: SiteId) -> Size {
-  if @sites[site].id != id { @look_up_sharing(id, site) }
-  @sites[site].slot
+  if @sites[site].last_charge.id != id { @look_up_sharing(id, site) }
+  @sites[site].last_charge.slot
 }
 
 fn Watcher.look_up_sharing(edit self, id: LoopId, site: SiteId) {
   variable = @sites[site].variable
   slot = @sharing_slots.get_or_insert((id, variable), @sharing.size)
   if slot == @sharing.size { @sharing.push(Sharing {}) }
-  @sites[site] = SiteCache { ..@sites[site], id, slot }
+  @sites[site].last_charge = LastCharge { id, slot }
 }
 
 // Charges the loop at `level` with a dependency of the present access on one in an earlier pass.

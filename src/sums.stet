@@ -1,4 +1,4 @@
-// Gathers what tells sums and reductions from other variables that passes share.
+// Notes the loads and stores that keep a variable from being a sum.
 part of watcher
 
 // If just one of two accesses to a cell is an addition, it isn't a sum in any run that has both.
@@ -23,24 +23,5 @@ fn Watcher.note_read_or_set(edit self, depth: Size, site: SiteId, plain: Stamp) 
   for level in noted_depth..depth {
     slot = @sharing_slot(@runs[level].id, site)
     if @sharing[slot].read_or_set_site is none { @sharing[slot].read_or_set_site = site_of(plain) }
-  }
-}
-
-inline fn Watcher.check_use(edit self, site: SiteId) {
-  if @sites[site].is_updated and @sites[site].used_in.add(InnerLoops { context: @context }) {
-    @note_use(site)
-  }
-}
-
-fn Watcher.note_use(edit self, site: SiteId) {
-  variable = @sites[site].variable
-  bit = u64(1) << (site % 64)
-  noted_depth = @nest.shared_depth(@sites[site].used_run)
-  @sites[site].used_run = @nest.now
-  for run in @runs[noted_depth..] {
-    edit word = @used_sites.get_or_insert((run.id, site / 64), 0)
-    if word & bit != 0 { continue }
-    word |= bit
-    @loops[run.id].uses.get_or_insert(variable, []).push(site)
   }
 }
