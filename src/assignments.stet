@@ -45,8 +45,9 @@ fn Compiler.accumulate(edit self, place: Place, amounts: [Amount]) {
   @program.variables[variable].is_added_to = true
   for amount in amounts {
     @emit(:accumulate(amount.register, place))
-    is_itself =
-      amount.step is :name(at, _) and at == @declared_at[@program.variables[variable].name]
+    is_itself = amount.step is :name(name, _)
+      and @scope.get_by_id(name) is some(:variable(id))
+      and id == variable
     @writes.push(Write { variable, step: if is_itself { none } else { amount.step } })
   }
 }
@@ -90,7 +91,7 @@ fn Compiler.amount(edit self, term: Link) -> Amount {
 
 fn Compiler.step(self, amount: Register, name: Text?, is_subtracted: Bool) -> Step? {
   if @known(amount) is some(constant) { return :constant(constant) }
-  :name(@declared_at[try name], is_subtracted)
+  :name(@scope.id_of(try name), is_subtracted)
 }
 
 fn bare_name(term: Expression) -> Text? {
@@ -102,12 +103,12 @@ fn bare_name(term: Expression) -> Text? {
 fn Compiler.may_disturb(self, target: Reference, value: Expression) -> Bool {
   var inputs = Set<VariableId>()
   for name in Expression.reference(target).names() {
-    if @meanings.get(name) is some(:function(_)) { return true }
-    if @meanings.get(name) is some(:variable(id)) { inputs.add(id) }
+    if @scope.get(name) is some(:function(_)) { return true }
+    if @scope.get(name) is some(:variable(id)) { inputs.add(id) }
   }
 
   value.names().any(name => {
-    @meanings.get(name) is some(:function(function))
+    @scope.get(name) is some(:function(function))
       and function.writes.any(write => inputs.has(write.variable))
   })
 }
@@ -145,7 +146,7 @@ fn Compiler.counters(self, closed: OpenLoop) -> Map<VariableId, Counter> {
 
 // The loop has just been closed, so the names that it or its calls declare are out of scope.
 fn Compiler.is_set_in_loop(self, step: Step, written: Map<VariableId, Step?>) -> Bool {
-  :name(declared_at, _) = step else return false
-  meaning = @meaning_at(declared_at) else return true
+  :name(name, _) = step else return false
+  meaning = @scope.get_by_id(name) else return true
   meaning is :variable(id) and written.has(id)
 }

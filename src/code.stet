@@ -81,9 +81,12 @@ pub data Variable {
   is_updated: Bool = false,   // Is it the target or a companion of any update?
 }
 
-// What a counter can be stepped by. Two names that are spelled alike differ in where they're
-// declared.
-pub type Step = constant(F64) | name(declared_at: Size, is_subtracted: Bool)
+// Two names that are spelled alike differ in where they're declared. `position` is a name's place
+// among those in scope, which a later name may take over.
+pub data NameId { declared_at: Size, position: Size }
+
+// What a counter can be stepped by.
+pub type Step = constant(F64) | name(id: NameId, is_subtracted: Bool)
 
 pub data Counter {
   step: Step,

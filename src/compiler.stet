@@ -1,11 +1,11 @@
 // Turns a model's source into a program for the machine. It doesn't optimize accesses away, since
 // that could hide a dependency.
-part assignments, control, expressions, updates
+part assignments, control, expressions, scope, updates
 
 import ./arithmetic { Binary, Unary, is_whole, whole }
 import ./cell_set { CellSet }
 import ./code {
-  Companion, Counter, IndexPair, Instruction, Label, Loop, LoopId, Place, Printed, Program,
+  Companion, Counter, IndexPair, Instruction, Label, Loop, LoopId, NameId, Place, Printed, Program,
   Reduction, Register, Site, SiteId, Step, Tie, Update, Variable, VariableId, max_loop_depth,
   max_sites,
 }
@@ -14,14 +14,10 @@ import ./syntax {
   Branch, Call, Expression, Link, Mistake, Name, PrintItem, Reference, Statement, are_alike,
 }
 
-type Meaning = value(Register) | variable(VariableId) | function(Function)
-
 type Compiler {
   program: Program = Program {},
   constants: Set<Register> = Set(),  // The registers that no instruction writes.
-  meanings: Map<Text, Meaning> = Map(),
-  declared_at: Map<Text, Size> = Map(),  // Where each name was last declared.
-  names_in_scope: List<Name> = [],       // In the source's order.
+  scope: Scope = Scope {},
   block_depth: Int = 0,
   writes: List<Write> = [],  // All that the code so far can write, by itself or in its calls.
   prints: Int = 0,  // How many statements and calls so far can print.
@@ -62,11 +58,11 @@ fn translate(statements: [Statement]) -> Program {
 }
 
 fn Compiler.block(edit self, statements: [Statement]) {
-  outer_names = @names_in_scope.size
+  outer_names = @scope.size()
   @block_depth += 1
   for statement in statements { @statement(statement) }
   @block_depth -= 1
-  @close_scope(outer_names)
+  @scope.truncate(outer_names)
 }
 
 fn Compiler.statement(edit self, statement: Statement) {
@@ -75,7 +71,7 @@ fn Compiler.statement(edit self, statement: Statement) {
     :constant(name, value) => @define_constant(name, value)
     :value(name, value) => {
       register = @expression(value)
-      @define(name, :value(register))
+      @scope.define(name, :value(register))
     }
     :variable(name, extents, initial) => @declare(name, extents, initial)
     :assign(target, value) => @assign(target, value)
@@ -100,7 +96,7 @@ fn Compiler.define_constant(edit self, name: Name, value: Expression) {
     fail about(name, "isn't known until the model runs, so use `let`")
   }
 
-  @define(name, :value(register))
+  @scope.define(name, :value(register))
 }
 
 fn Compiler.declare(edit self, name: Name, sizes: [Expression], initial: Expression) {
@@ -118,7 +114,7 @@ fn Compiler.declare(edit self, name: Name, sizes: [Expression], initial: Express
   @program.memory_size = @program.memory_size.checked_add(size) else fail too_large
   @emit(:declare(id, value))
   @writes.push(Write { variable: id, step: none })
-  @define(name, :variable(id))
+  @scope.define(name, :variable(id))
 }
 
 fn Compiler.extent(edit self, array: Name, size: Expression) -> Int {
@@ -156,27 +152,6 @@ fn Compiler.print(edit self, items: [PrintItem]) {
   @emit(:print(u32(@program.printed_lines.size)))
   @program.printed_lines.push(line)
   @prints += 1
-}
-
-fn Compiler.define(edit self, name: Name, take meaning: Meaning) {
-  if @meanings.has(name.text) { fail about(name, "is already declared") }
-  @meanings[name.text] = meaning
-  @declared_at[name.text] = name.at
-  @names_in_scope.push(name)
-}
-
-fn Compiler.meaning(self, name: Name) -> Meaning {
-  @meanings.get(name.text) else fail about(name, "isn't declared above this point")
-}
-
-// Returns none if the name that's declared there has gone out of scope.
-fn Compiler.meaning_at(self, declared_at: Size) -> Meaning? {
-  name = try @names_in_scope.get(@names_in_scope.partition_point(one => one.at < declared_at))
-  if name.at == declared_at { @meanings[name.text] } else { none }
-}
-
-fn Compiler.close_scope(edit self, outer_names: Size) {
-  for name in @names_in_scope.split_off(outer_names) { _ = @meanings.swap_remove(name.text) }
 }
 
 fn Compiler.emit(edit self, instruction: Instruction) { @program.instructions.push(instruction) }

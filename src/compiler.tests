@@ -214,6 +214,11 @@ test "a name is known by its declaration, and not by its spelling or its value" 
   expect program.loops.map(written => written.counters.size) == [1, 0]
 }
 
+test "a function's own name isn't mistaken for one that's declared after the function" {
+  program = compile(`var k fn f(p) { let d = p  k += d } let later = k while k { f(1) }`)
+  expect program.loops[0].counters[0].is_step_set
+}
+
 test "a scalar that steps by a name is only followed in the loops that can read it" {
   program = compile("""
     var k var d

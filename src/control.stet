@@ -35,10 +35,10 @@ fn Compiler.for_loop(
   id = @open_loop(Loop { at, index: name.text })
   start = @reserve()
 
-  outer_names = @names_in_scope.size
-  @define(name, :value(index))
+  outer_names = @scope.size()
+  @scope.define(name, :value(index))
   @block(body)
-  @close_scope(outer_names)
+  @scope.truncate(outer_names)
 
   @emit(:repeat_for(index, end, start + 1))
   @fill(start, :start_for(id, index, end, @here()))
@@ -115,16 +115,16 @@ fn Compiler.define_function(edit self, name: Name, names: [Name], body: [Stateme
   first_local = @program.variables.size
   prints_before = @prints
 
-  outer_names = @names_in_scope.size
+  outer_names = @scope.size()
   parameters = names.map(_ => @new_register())
-  for i, parameter in names { @define(parameter, :value(parameters[i])) }
+  for i, parameter in names { @scope.define(parameter, :value(parameters[i])) }
   @block(body)
-  @close_scope(outer_names)
+  @scope.truncate(outer_names)
 
   @emit(:leave_function)
   @fill(skip, :jump(@here()))
   @answer = none
-  @define(name, :function(Function {
+  @scope.define(name, :function(Function {
     entry: skip + 1,
     parameters,
     answer: if always_returns_value(body) and not has_bare_return(body) { answer } else { none },
@@ -173,7 +173,7 @@ fn Compiler.leave_function(edit self, at: Size, value: Expression?) {
 
 // Returns the register that holds the answer until the function is next called.
 fn Compiler.call(edit self, call: Call) -> Register? {
-  :function(function) = @meaning(call.name) else fail about(call.name, "isn't a function")
+  :function(function) = @scope.meaning(call.name) else fail about(call.name, "isn't a function")
   @nest(function.loop_depth, call.name.at)
 
   // An argument may call the same function, so none is passed until all are worked out.

@@ -89,7 +89,7 @@ fn Compiler.arguments(edit self, call: Call, count: Int) -> List<Register> {
 }
 
 fn Compiler.reference(edit self, reference: Reference) -> Register {
-  if @meaning(reference.name) is :value(register) and reference.indexes.is_empty() {
+  if @scope.meaning(reference.name) is :value(register) and reference.indexes.is_empty() {
     return register
   }
 
@@ -107,7 +107,7 @@ fn Compiler.load(edit self, place: Place) -> Register {
 
 fn Compiler.place(edit self, reference: Reference) -> Place {
   name = reference.name
-  :variable(id) = @meaning(name) else fail about(name, "isn't a `var`")
+  :variable(id) = @scope.meaning(name) else fail about(name, "isn't a `var`")
   variable = @program.variables[id]
   if reference.indexes.size != variable.extents.size {
     fail about(name, "takes {variable.extents.size.with_noun("index", "indexes")}")

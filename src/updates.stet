@@ -68,7 +68,7 @@ fn Compiler.note_replacement(
 }
 
 fn Compiler.calls_own_function(self, formula: Expression) -> Bool {
-  formula.names().any(name => @meanings.get(name) is some(:function(_)))
+  formula.names().any(name => @scope.get(name) is some(:function(_)))
 }
 
 fn Compiler.note_update(edit self, load: SiteId, take update: Update) {
