@@ -10,25 +10,30 @@ pub type CounterTracker {
   by_constant: List<StepCount> = [],
   by_name: List<NamedSteps> = [],
 
-  additions: List<Size>,        // How many times each variable has been added to.
-  positions: List<List<Size>>,  // Where each variable's records are in `by_name`.
+  variables: List<TrackedVariable>,
+}
+
+// Every addition needs both of these, so they're kept together.
+type TrackedVariable {
+  additions: Size = 0,         // How many times the variable has been added to.
+  positions: List<Size> = [],  // Where its records are in `by_name`.
 }
 
 // Where one run's records begin.
 pub type FirstRecords { by_constant: Size, by_name: Size }
 
 pub fn CounterTracker.new(variables: Size) -> CounterTracker {
-  CounterTracker { additions: List.filled(variables, 0), positions: List.filled(variables, []) }
+  CounterTracker { variables: List.filled(variables, TrackedVariable {}) }
 }
 
 pub fn CounterTracker.start_run(edit self, counters: Map<VariableId, Counter>) -> FirstRecords {
   first = FirstRecords { by_constant: @by_constant.size, by_name: @by_name.size }
   for variable, counter in counters {
     match counter.step {
-      :constant(_) => @by_constant.push(StepCount(variable, @additions[variable]))
+      :constant(_) => @by_constant.push(StepCount(variable, @variables[variable].additions))
       :name(_, _) => {
-        @positions[variable].push(@by_name.size)
-        @by_name.push(NamedSteps(variable, @additions[variable]))
+        @variables[variable].positions.push(@by_name.size)
+        @by_name.push(NamedSteps(variable, @variables[variable].additions))
       }
     }
   }
@@ -38,16 +43,19 @@ pub fn CounterTracker.start_run(edit self, counters: Map<VariableId, Counter>) -
 
 // An addition is a step in every open run that follows the variable.
 pub inline fn CounterTracker.note_addition(edit self, variable: VariableId, amount: F64) {
-  @additions[variable] += 1
-  for position in @positions[variable] { @by_name[position].add(amount) }
+  edit tracked = @variables[variable]
+  tracked.additions += 1
+  for position in tracked.positions { @by_name[position].add(amount) }
 }
 
 pub inline fn CounterTracker.next_pass(edit self, first: FirstRecords) {
   for edit count in @by_constant[first.by_constant..] {
-    count.next_pass(@additions[count.variable])
+    count.next_pass(@variables[count.variable].additions)
   }
 
-  for edit steps in @by_name[first.by_name..] { steps.next_pass(@additions[steps.count.variable]) }
+  for edit steps in @by_name[first.by_name..] {
+    steps.next_pass(@variables[steps.count.variable].additions)
+  }
 }
 
 // `counters` are those that the run started with.
@@ -57,13 +65,15 @@ pub fn CounterTracker.end_run(
   edit counters: Map<VariableId, Counter>,
 ) {
   for count in @by_constant[first.by_constant..] {
-    if not count.ends_evenly(@additions[count.variable]) { counters.swap_remove(count.variable) }
+    if not count.ends_evenly(@variables[count.variable].additions) {
+      counters.swap_remove(count.variable)
+    }
   }
 
   for steps in @by_name[first.by_name..] {
     variable = steps.count.variable
-    _ = @positions[variable].pop()
-    if not steps.ends_evenly(@additions[variable]) or steps.may_hide_step() {
+    _ = @variables[variable].positions.pop()
+    if not steps.ends_evenly(@variables[variable].additions) or steps.may_hide_step() {
       counters.swap_remove(variable)
     } else if steps.has_fraction {
       counters[variable].is_step_whole = false
