@@ -27,8 +27,6 @@
 These are the ones that neither SPEC.md nor README.md gives.
 
 ### The language
-- A model is written in the scout's own language, so one in Fortran or C has to be ported first.
-- A model that fails as it runs, as with a bad index, gets no report.
 - A line ends with LF, CR LF or CR. Columns count characters, and not a byte-order mark.
 - `%` takes the sign of its divisor. Dividing by 0 gives an infinity or NaN, and isn't a mistake.
 - A `let` whose formula is constant is a constant.
@@ -40,8 +38,6 @@ These are the ones that neither SPEC.md nor README.md gives.
 
 ### Loops, obstacles and gains
 - A loop in a function has one verdict for all its callers, and one blocked run blocks it.
-- A `break` isn't an obstacle. A loop that can print, or whose end isn't known when it starts, is at best
-  "safe with changes", and the report says why.
 - A `while` loop's test belongs to the pass that it begins, but a `for` loop's own bounds are outside that loop.
   So only the test can set a counter's step during the loop, and an obstacle may cite the closing test as one
   pass more than the loop made.
