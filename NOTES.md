@@ -29,7 +29,8 @@ These are the ones that neither SPEC.md nor README.md gives.
 ### The language
 - A line ends with LF, CR LF or CR. Columns count characters, and not a byte-order mark.
 - `%` takes the sign of its divisor. Dividing by 0 gives an infinity or NaN, and isn't a mistake.
-- A `let` whose formula is constant is a constant.
+- A formula rounds as it's written, even in a sum.
+- Any formula of numbers can be a constant, and a `let` whose formula is constant is one.
 - A variable that's declared in a loop or a function is new each time, so passes don't share it.
 - `s += f()` and its like read `s` after the call, so no call keeps `a[f(i)] += 1` from being a sum, or
   `m *= f()` from being an update.
@@ -50,7 +51,8 @@ These are the ones that neither SPEC.md nor README.md gives.
 ### Sums and scratch
 - An addition in two statements, as in `let t = s + x  s = t`, isn't a sum.
 - A scalar isn't a sum if any run of the loop reads or sets it. An array's totals may be other cells in each
-  run, but a pass's own subtotal counts as one: `q[i] += x  q[n] += q[i]` is blocked, though only `q[n]` is shared.
+  run. But it isn't a sum if a pass looks at a subtotal of its own in it, so `q[i] += x  q[n] += q[i]` is
+  blocked, though only `q[n]` is shared.
 - A variable isn't scratch if any run of the loop reads its value from before that run, in any cell. That's the
   only reason that's given for a scalar. For an array, a read after the loop is given first, and cells that are
   sums count for neither reason.
