@@ -1,7 +1,7 @@
 // Follows a run of the machine, and gathers the evidence on every loop at once.
 part contexts, crossings, shadow, sums, uses
 
-import ./code { Address, Loop, LoopId, Program, SiteId, VariableId, max_loop_depth }
+import ./code { Address, LoopId, Program, SiteId, VariableId, max_loop_depth }
 import ./counters { CounterTracker, FirstRecords }
 import ./evidence { Access, AccessKind, Crossings, Dependency, DependencyKind, Evidence, Sharing }
 import ./gain { Cores, could_save }
@@ -15,7 +15,7 @@ type Run {
   id: LoopId,
   first_index: Int?,
   passes: PassLog,
-  first_records: FirstRecords,
+  first_records: FirstRecords,  // Those of its possible counters, in the tracker.
   steps_at_entry: Int,
   steps_at_pass: Int,
 }
